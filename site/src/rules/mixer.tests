@@ -1,0 +1,68 @@
+fn disco_into(record: Record, tempo: Int) -> Mixer {
+  var mixer = Mixer(:mirrorball)
+  mixer.apply(:cue(record))
+  mixer.apply(:set_cued_tempo(tempo))
+  mixer
+}
+
+fn Mixer.run(edit self, beats: Int) {
+  for _ in 0..beats { @advance() }
+}
+
+test "a record that's only cued can't be heard" {
+  var mixer = disco_into(:telephone, 1180)
+  mixer.run(40)
+  expect Record.all.filter(record => mixer.is_audible(record)) == [Record.mirrorball]
+}
+
+test "a blend waits for the bar, crosses the faders and hands over" {
+  var mixer = disco_into(:telephone, 1180), levels = List<(Int, Int)>()
+  mixer.run(2)
+  mixer.apply(:start_blend(:cut))
+  for _ in 0..7 {
+    levels.push((mixer.level(:mirrorball), mixer.level(:telephone)))
+    mixer.advance()
+  }
+
+  expect levels == [(4, 0), (4, 0), (4, 1), (3, 2), (2, 3), (1, 4), (0, 4)]
+  expect mixer.playing.record == :telephone and mixer.playing.tempo == 1180
+  expect mixer.cued is none and mixer.played == 5
+}
+
+test "a turntable goes no more than 10% off its record's speed" {
+  expect disco_into(:ferry, 1180).cued?.tempo == 1012
+  expect disco_into(:ferry, 0).cued?.tempo == 828
+}
+
+test "a blend can't be restarted, and its record can't be swapped" {
+  var mixer = disco_into(:telephone, 1180)
+  mixer.apply(:start_blend(:two_phrases))
+  mixer.run(9)
+  before = copy mixer
+  mixer.apply(:start_blend(:cut))
+  mixer.apply(:cue(:foxes))
+  expect mixer == before
+}
+
+test "choosing the cued record again keeps its speed" {
+  var mixer = disco_into(:telephone, 1180)
+  mixer.apply(:cue(:telephone))
+  expect mixer.cued?.tempo == 1180
+}
+
+test "a record that's 5% slow loses a twentieth of a beat on each beat" {
+  expect disco_into(:telephone, 1121).forecast(:cut) == [0, -50, -100, -150]
+}
+
+test "matching the speeds in the middle of a blend brings the beats back together" {
+  var mixer = disco_into(:telephone, 1121)
+  mixer.apply(:start_blend(:two_phrases))
+  mixer.run(4 + 4)
+  mixer.apply(:set_cued_tempo(1178))
+  expect mixer.forecast(:two_phrases)[..6] == [-200, -250, -150, -50, 0, 0]
+}
+
+test "the forecast has one drift for each beat of the blend" (length: Length) {
+  expect disco_into(:foxes, 1100).forecast(length).size == length.beats
+  expect Mixer(:foxes).forecast(length).is_empty()
+}
