@@ -1,0 +1,43 @@
+// How one guest responds to the music.
+import ./guests { Guest }
+import ./mixer { Mixer }
+import ./records { Record }
+
+// A guest who's listening has recognized a record, and has heard `beats` of it from their seat.
+pub type Stance = idle | listening(record: Record, beats: Int) | dancing(record: Record)
+
+// The record that the guest is responding to.
+pub fn Stance.record(self) -> Record? {
+  match self {
+    :idle => none
+    :listening(record, _) | :dancing(record) => record
+  }
+}
+
+// Someone who knows both records of a blend is taken up by the new one.
+fn stirring_record(guest: Guest, mixer: Mixer) -> Record? {
+  if mixer.incoming() is some(record) and guest.remembers(record) { return record }
+  if guest.remembers(mixer.playing.record) { mixer.playing.record } else { none }
+}
+
+// What a guest does on this beat, given what they were doing on the last.
+pub fn respond(guest: Guest, stance: Stance, mixer: Mixer) -> Stance {
+  claim if result.record() is some(record) { mixer.is_audible(record) and guest.remembers(record) }
+  claim if result is :idle {
+    every record: Record { not (mixer.is_audible(record) and guest.remembers(record)) }
+  }
+
+  // Nobody dances through a clash, and nobody sits down during their tune without one.
+  claim if mixer.drift().abs() > guest.nerve.tolerance { result is not :dancing(_) }
+  claim if stance is :dancing(_) and result is :listening(_, _) {
+    mixer.drift().abs() > guest.nerve.tolerance
+  }
+
+  record = stirring_record(guest, mixer) else return :idle
+  if mixer.drift().abs() > guest.nerve.tolerance { return :listening(record, 0) }
+  match stance {
+    :idle => :listening(record, 0)
+    :listening(_, beats) if beats + 1 < guest.nerve.hesitation => :listening(record, beats + 1)
+    else => :dancing(record)
+  }
+}
