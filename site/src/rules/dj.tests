@@ -1,0 +1,40 @@
+// A DJ for the tests to hire.
+import ./mixer { Length, slowest, fastest }
+import ./night { Night }
+import ./records { Record }
+
+pub fn run(edit night: Night, beats: Int) {
+  for _ in 0..beats { night.advance() }
+}
+
+// Lets the playing record fill the floor, and then starts a blend with the speeds as close as the
+// turntables allow.
+pub fn begin_blend(edit night: Night, record: Record, length: Length) {
+  run(edit night, 24)
+  night.apply(:cue(record))
+  night.apply(:set_playing_tempo(night.mixer.playing.tempo.clamp(slowest(record), fastest(record))))
+  night.apply(:set_cued_tempo(night.mixer.playing.tempo))
+  night.apply(:start_blend(length))
+}
+
+pub fn blend(edit night: Night, record: Record, length: Length) {
+  begin_blend(edit night, record, length)
+  while night.mixer.blend is not none { night.advance() }
+}
+
+pub fn night_of(set: [(Record, Length)]) -> Night {
+  var night = Night()
+  for (record, length) in set { blend(edit night, record, length) }
+  night
+}
+
+// This set settles everybody's business.
+pub const perfect_set: List<(Record, Length)> = [
+  (:telephone, :two_phrases),
+  (:foxes, :two_phrases),
+  (:mirrorball, :cut),
+  (:cherry, :three_phrases),
+  (:umbrella, :two_phrases),
+  (:whistle, :cut),
+  (:ferry, :two_phrases),
+]

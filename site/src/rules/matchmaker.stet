@@ -1,0 +1,45 @@
+// Who would like to talk to whom. These are only wishes, and `Night` decides which are allowed.
+import ./guests { Guest, Tie, tie_between }
+import ./night { Night }
+import ./records { phrase_beats }
+import ./talk { standing }
+
+// People with nothing to settle take longer to get talking.
+const small_talk_wait = 2 * phrase_beats
+
+// Those who have unfinished business come first.
+pub fn pairs(night: Night) -> List<(Guest, Guest)> {
+  if not night.mixer.is_blending() { return [] }
+  var wishes =
+    Tie.all.filter(tie => standing(tie, night.talks).is_open()).map(tie => (tie.first, tie.second))
+
+  // Small talk waits for a quiet moment, so that it never takes the last window.
+  if not night.talks_now().is_empty() { return wishes }
+  minglers = night.dancers().filter(guest => is_mingling(night, guest))
+  for index, one in minglers {
+    for other in minglers[index + 1..] {
+      if would_chat(night, one, other) { wishes.push((one, other)) }
+    }
+  }
+
+  wishes
+}
+
+// Nobody mingles once they've made up with the person who matters, or while that may yet happen in
+// this blend.
+fn is_mingling(night: Night, guest: Guest) -> Bool {
+  tie = Tie.all.first_where(tie => tie.has(guest)) else panic("every guest has a tie")
+  match standing(tie, night.talks) {
+    :mended => false
+    :broken => true
+    :unspoken | :quarreled => night.stance(tie.first) is :idle or night.stance(tie.second) is :idle
+  }
+}
+
+// Small talk is between people from different records, who haven't spoken yet.
+fn would_chat(night: Night, one: Guest, other: Guest) -> Bool {
+  tie_between(one, other) is none
+    and night.stance(one).record() != night.stance(other).record()
+    and night.shared_beats(one, other) >= small_talk_wait
+    and not night.talks.any(talk => talk.has(one) and talk.has(other))
+}

@@ -1,0 +1,146 @@
+// The whole night, a beat at a time. The rules of the game are the claims on `Night`.
+import ./guests { Guest }
+import ./matchmaker
+import ./mixer { Mixer, Move }
+import ./records { Record, phrase_beats }
+import ./stance { Stance, respond }
+import ./talk { Speaker, Talk, nook_count, talk_beats }
+
+// The night runs from eight until midnight, and each bar of music is a minute of it.
+pub const night_beats = 960
+
+const opening_record = Record.mirrorball
+
+pub type Night {
+  pub readonly mixer: Mixer,
+  // There's one for each guest, in the order of `Guest.all`.
+  pub readonly stances: List<Stance>,
+  // Who danced through each beat that has gone by.
+  pub readonly floors: List<List<Guest>> = [],
+  // Every conversation so far, oldest first.
+  pub readonly talks: List<Talk> = [],
+}
+  claim @stances.size == Guest.all.size
+
+  // Guests respond only to tunes that are audible and that figure in their own histories.
+  claim every guest: Guest {
+    if @stances[Int(guest)].record() is some(record) {
+      @mixer.is_audible(record) and guest.remembers(record)
+    }
+  }
+
+  // Two people talk only after sharing the floor for a full phrase of music.
+  claim every talk in @talks {
+    talk.first.guest != talk.second.guest
+      and phrase_beats <= talk.start <= @floors.size
+      and every beat in talk.start - phrase_beats..talk.start {
+        @floors[beat].has(talk.first.guest) and @floors[beat].has(talk.second.guest)
+      }
+  }
+
+  // Each guest is in one conversation at most: one has ended before their next begins.
+  claim every later in 0..@talks.size {
+    every earlier in 0..later {
+      if @talks[earlier].has(@talks[later].first.guest)
+          or @talks[earlier].has(@talks[later].second.guest) {
+        @talks[earlier].start + talk_beats <= @talks[later].start
+      }
+    }
+  }
+
+pub fn Night.new() -> Night {
+  Night { mixer: Mixer(opening_record), stances: List.filled(Guest.all.size, Stance.idle) }
+}
+
+pub fn Night.beat(self) -> Int { @floors.size }
+
+pub fn Night.is_over(self) -> Bool { @beat() >= night_beats }
+
+pub fn Night.stance(self, guest: Guest) -> Stance { @stances[Int(guest)] }
+
+pub fn Night.dancers(self) -> List<Guest> {
+  claim every guest: Guest { result.has(guest) == (@stance(guest) is :dancing(_)) }
+
+  Guest.all.filter(guest => @stance(guest) is :dancing(_))
+}
+
+pub fn Night.talks_now(self) -> List<Talk> { @talks.filter(talk => talk.is_on_at(@beat())) }
+
+pub fn Night.is_talking(self, guest: Guest) -> Bool {
+  @talks.any(talk => talk.has(guest) and talk.is_on_at(@beat()))
+}
+
+// How many beats of this blend two guests have danced through together, without a break.
+pub fn Night.shared_beats(self, one: Guest, other: Guest) -> Int {
+  claim 0 <= result <= @beat()
+  claim if result > 0 { @mixer.is_blending() }
+  claim every beat in @beat() - result..@beat() {
+    @floors[beat].has(one) and @floors[beat].has(other)
+  }
+
+  limit = min(@mixer.blend?.elapsed else 0, @beat())
+  var shared = 0
+  while shared < limit {
+    floor = @floors[@beat() - 1 - shared]
+    if not (floor.has(one) and floor.has(other)) { break }
+    shared += 1
+  }
+
+  shared
+}
+
+pub fn Night.apply(edit self, move: Move) {
+  claim @floors == old @floors and @talks == old @talks and @stances == old @stances
+
+  @mixer.apply(move)
+}
+
+// Moves on to the next beat. At most one conversation begins on it.
+pub fn Night.advance(edit self) {
+  claim @floors == old @floors + [old @dancers()]
+
+  @play_beat()
+  for (one, other) in matchmaker.pairs(self) {
+    if @begin_talk(one, other) { return }
+  }
+}
+
+fn Night.play_beat(edit self) {
+  claim @floors == old @floors + [old @dancers()]
+
+  // Someone who's deep in conversation takes no notice of the music.
+  is_busy =
+    Guest.all.map(guest => @talks.any(talk => talk.has(guest) and talk.is_on_at(@beat() + 1)))
+  @floors.push(@dancers())
+  @mixer.advance()
+  @stances = Guest.all.map(guest => {
+    if is_busy[Int(guest)] { Stance.idle } else { respond(guest, @stances[Int(guest)], @mixer) }
+  })
+}
+
+// Takes two dancers aside to talk, or returns false if the rules don't allow that.
+fn Night.begin_talk(edit self, one: Guest, other: Guest) -> Bool {
+  claim @floors == old @floors
+  claim if result { @mixer.is_blending() } else { identical(self, old self) }
+
+  if one == other or @is_talking(one) or @is_talking(other) { return false }
+  if @shared_beats(one, other) < phrase_beats { return false }
+  :dancing(record) = @stance(one) else return false
+  :dancing(other_record) = @stance(other) else return false
+  nook = @free_nook() else return false
+
+  first = Speaker { guest: one, record }
+  second = Speaker { guest: other, record: other_record }
+  @talks.push(Talk { first, second, start: @beat(), nook })
+  @stances[Int(one)] = :idle
+  @stances[Int(other)] = :idle
+  true
+}
+
+fn Night.free_nook(self) -> Int? {
+  for nook in 0..nook_count {
+    if not @talks_now().any(talk => talk.nook == nook) { return nook }
+  }
+
+  none
+}

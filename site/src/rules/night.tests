@@ -1,0 +1,119 @@
+import ./dj { blend, begin_blend, night_of, perfect_set, run }
+import ./guests { Tie }
+import ./mixer { Length }
+import ./talk { standing }
+
+fn summary(night: Night) -> List<Text> {
+  night.talks.map(
+    talk => "{talk.first.guest.called}, {talk.second.guest.called}: {talk.tone().name}"
+  )
+}
+
+test "two people talk exactly a phrase after the second of them gets up" {
+  // The blend starts on beat 28, and Mo is up two beats later.
+  night = night_of([(:telephone, :two_phrases)])
+  expect summary(night) == ["Mo, Geoff: laughter"]
+  expect night.talks[0].start == 28 + 2 + 16
+}
+
+test "a quick cut is too short for anyone to talk" {
+  expect night_of([(:telephone, :cut), (:foxes, :cut), (:mirrorball, :cut)]).talks.is_empty()
+}
+
+test "sharing the floor isn't enough without a blend" {
+  var night = night_of([(:thunder, :cut)])
+  run(edit night, 100)
+  expect night.dancers().has(:mo) and night.dancers().has(:geoff)
+  expect night.talks.is_empty()
+}
+
+test "someone shy needs a longer blend" {
+  expect night_of([(:cherry, :two_phrases)]).talks.is_empty()
+  night = night_of([(:cherry, :three_phrases)])
+  expect standing(:pen_pals, night.talks) == :mended
+  expect night.talks.last()?.start == 28 + 20 + 16
+}
+
+test "a clash starts the phrase over" {
+  var night = Night()
+  begin_blend(edit night, :telephone, :two_phrases)
+  run(edit night, 4 + 12)
+  expect night.shared_beats(:mo, :geoff) == 10
+  night.apply(:set_cued_tempo(1026))
+  run(edit night, 4)
+  night.apply(:set_cued_tempo(1180))
+  run(edit night, 10)
+  expect night.dancers().has(:mo) and night.dancers().has(:geoff)
+  run(edit night, 20)
+  expect night.talks.is_empty()
+}
+
+test "sore memories make a quarrel, and there's one more try" {
+  var night = night_of([(:thunder, :cut), (:ferry, :two_phrases)])
+  expect standing(:parents, night.talks) == :quarreled
+
+  var kinder = copy night
+  blend(edit kinder, :umbrella, :cut)
+  blend(edit kinder, :foxes, :two_phrases)
+  expect standing(:parents, kinder.talks) == :mended
+
+  blend(edit night, :thunder, :three_phrases)
+  expect standing(:parents, night.talks) == :broken
+  blend(edit night, :umbrella, :cut)
+  blend(edit night, :foxes, :two_phrases)
+  expect night.talks.count(talk => talk.tie() == :parents) == 2
+}
+
+test "two phrases together get people from different records making small talk" {
+  // Juno is on the floor too, but is waiting for Kit.
+  night = night_of([(:cherry, :three_phrases)])
+  expect summary(night) == ["Geoff, Bev: laughter", "Juno, Kit: laughter"]
+  expect night.talks[0].start == 28 + 32
+}
+
+test "everybody's business can be settled in half the night" {
+  night = night_of(perfect_set)
+  expect Tie.all.all(tie => standing(tie, night.talks) == :mended)
+  expect night.beat() < night_beats / 2
+}
+
+// The DJ's timing and speeds may be anything, but mostly they're close enough for people to talk.
+type Error = Int where -12 <= it <= 12
+data Turn { record: Record, length: Length, error: Error, meddling: Move?, meddles_at: u8 }
+
+// This watches the room from outside, and keeps its own count of who has been dancing how long.
+fn watch_beat(edit night: Night, edit danced: List<Int>) {
+  for guest in Guest.all {
+    danced[Int(guest)] = if night.stance(guest) is :dancing(_) { danced[Int(guest)] + 1 } else { 0 }
+  }
+
+  night.advance()
+  talks = night.talks_now()
+  for talk in talks {
+    expect talks.count(other => other.nook == talk.nook) == 1
+    for speaker in [talk.first, talk.second] {
+      expect talks.count(other => other.has(speaker.guest)) == 1
+      expect night.stance(speaker.guest) is :idle
+      if talk.start == night.beat() {
+        expect danced[Int(speaker.guest)] >= 16
+        expect night.mixer.is_blending() and night.mixer.is_audible(speaker.record)
+      }
+    }
+  }
+}
+
+test "whatever the DJ does, talkers have danced a phrase and have a window to themselves" (
+  turns: [Turn; 5],
+) {
+  var night = Night(), danced = List.filled(Guest.all.size, 0)
+  for turn in turns {
+    night.apply(:cue(turn.record))
+    night.apply(:set_playing_tempo(turn.record.bpm * 10))
+    night.apply(:set_cued_tempo(night.mixer.playing.tempo + turn.error))
+    night.apply(:start_blend(turn.length))
+    for beat in 0..turn.length.beats + 4 {
+      if beat == turn.meddles_at % 64 and turn.meddling is some(move) { night.apply(move) }
+      watch_beat(edit night, edit danced)
+    }
+  }
+}
