@@ -1,0 +1,34 @@
+import ./dj { night_of, perfect_set }
+import ./records { Record }
+import ./talk { Speaker }
+
+fn chat(one: Guest, record: Record, other: Guest, other_record: Record, start: Int) -> Talk {
+  first = Speaker { guest: one, record }
+  Talk { first, second: Speaker { guest: other, record: other_record }, start, nook: 0 }
+}
+
+test "with no conversations, everyone leaves alone" {
+  expect couples([]).is_empty() and singles([]) == Guest.all
+}
+
+test "a quarrel takes nobody home" {
+  expect couples([chat(:mo, :thunder, :geoff, :thunder, 50)]).is_empty()
+}
+
+test "old business outweighs a later chat" {
+  parents = chat(:mo, :telephone, :geoff, :mirrorball, 50)
+  expect couples([parents, chat(:geoff, :mirrorball, :walt, :cherry, 200)]) == [parents]
+}
+
+test "of two chats the later one counts, and the person who's left over goes alone" {
+  later = chat(:geoff, :mirrorball, :walt, :cherry, 200)
+  chosen = couples([chat(:geoff, :mirrorball, :tom, :telephone, 50), later])
+  expect chosen == [later]
+  expect singles(chosen).size == 12 and singles(chosen).has(:tom)
+}
+
+test "after the perfect set, nobody leaves alone" {
+  chosen = couples(night_of(perfect_set).talks)
+  expect chosen.size == 7 and chosen.all(couple => couple.tie() is not none)
+  expect singles(chosen).is_empty()
+}
