@@ -96,6 +96,10 @@ pub fn Tie.has(self, guest: Guest) -> Bool { @first == guest or @second == guest
 
 claim every guest: Guest { Tie.all.count(tie => tie.has(guest)) == 1 }
 
+pub fn Guest.tie(self) -> Tie {
+  Tie.all.first_where(tie => tie.has(self)) else panic("every guest has a tie")
+}
+
 pub fn tie_between(one: Guest, other: Guest) -> Tie? {
   Tie.all.first_where(tie => one != other and tie.has(one) and tie.has(other))
 }

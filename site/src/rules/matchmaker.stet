@@ -28,7 +28,7 @@ pub fn pairs(night: Night) -> List<(Guest, Guest)> {
 // Nobody mingles once they've made up with the person who matters, or while that may yet happen in
 // this blend.
 fn is_mingling(night: Night, guest: Guest) -> Bool {
-  tie = Tie.all.first_where(tie => tie.has(guest)) else panic("every guest has a tie")
+  tie = guest.tie()
   match standing(tie, night.talks) {
     :mended => false
     :broken => true

@@ -1,0 +1,14 @@
+.night {
+  display: grid;
+  grid-template:
+    "top top" auto
+    "hall side" minmax(17rem, 1fr)
+    "booth side" auto
+    "crate crate" auto / minmax(0, 1fr) clamp(17rem, 26vw, 25rem);
+  gap: 0.5rem;
+  height: 100dvh;
+  min-height: 41rem;
+  max-width: 110rem;
+  margin: 0 auto;
+  padding: 0.5rem 0.75rem;
+}

@@ -1,0 +1,41 @@
+.hall {
+  grid-area: hall;
+  container-type: size;
+  display: grid;
+  place-items: center;
+  overflow: hidden;
+  border-radius: 12px;
+}
+
+.stage { position: relative; width: min(100cqw, 100cqh * 960 / 460); }
+svg { display: block; width: 100%; overflow: visible; }
+text { text-anchor: middle; }
+
+.chair { fill: #4d2c47; stroke: #a67c45; stroke-width: 2.5; }
+.tablecloth { fill: #cdb9d2; }
+.table-top { stroke: #f3e8f2; stroke-width: 5; }
+.place-card { font-size: 12.5px; font-weight: 600; fill: var(--ink); }
+.name-tag { font-size: 13px; font-weight: 600; fill: var(--cream); stroke: #1d1024; stroke-width: 3; paint-order: stroke; }
+.spotlight { opacity: 0.7; }
+.humming { font-size: 22px; }
+
+@media (prefers-reduced-motion: no-preference) {
+  .guest { transition: translate 1.1s ease-in-out; }
+
+  /* `--swing` flips on every beat, and each mood makes its own dance of that. */
+  svg { --swing: 1; }
+  svg.odd { --swing: -1; }
+  .mirrored .body { scale: -1 1; }
+  .listening { --lean: calc(var(--swing) * 3deg); }
+  .dancing.giddy { --lean: calc(var(--swing) * 9deg); --arm: calc(var(--swing) * 45deg - 85deg); --other-arm: calc(var(--swing) * -45deg - 85deg); --hop: -9px; }
+  .dancing.tender { --lean: calc(var(--swing) * 8deg); --arm: calc(var(--swing) * 14deg - 50deg); --other-arm: calc(var(--swing) * -14deg - 50deg); --hop: -2px; }
+  .dancing.wistful { --lean: calc(var(--swing) * 6deg); --arm: calc(var(--swing) * 16deg - 10deg); --other-arm: calc(var(--swing) * -16deg - 10deg); --hop: -1px; }
+  .dancing.sore { --lean: calc(var(--swing) * 3deg); --arm: calc(var(--swing) * 20deg - 25deg); --other-arm: var(--arm); --hop: -5px; }
+
+  /* An animation starts over when its name changes, so two names keep the hop on the beat. */
+  .dancing .body { animation: hop var(--beat) ease-out; }
+  .odd .dancing .body { animation-name: hop-again; }
+}
+
+@keyframes hop { 45% { translate: 0 var(--hop); } }
+@keyframes hop-again { 45% { translate: 0 var(--hop); } }
