@@ -16,3 +16,14 @@
 }
 
 body { background: var(--night); color: var(--cream); }
+
+/* The look's grays would be cold against the plum of the hall. */
+:root {
+  --background: var(--night);
+  --card: var(--panel);
+  --popover: var(--panel);
+  --secondary: #3c2548;
+  --muted: #301b3a;
+  --accent: #4b2f5a;
+  --border: var(--edge);
+}

@@ -1,3 +1,5 @@
+import ./views/booth { Booth }
+import ./views/crate { Crate }
 import ./views/hall { Hall }
 import ./views/top_bar { TopBar }
 
@@ -5,5 +7,7 @@ view Page() {
   <main class="night">
     <TopBar/>
     <Hall/>
+    <Booth/>
+    <Crate/>
   </main>
 }

@@ -1,0 +1,6 @@
+.booth {
+  grid-area: booth;
+  display: grid;
+  grid-template-columns: minmax(0, 1fr) minmax(0, 1fr) minmax(0, 1.4fr);
+  gap: 0.5rem;
+}

@@ -1,0 +1,53 @@
+.crate {
+  grid-area: crate;
+  display: grid;
+  grid-template-columns: repeat(12, minmax(6.2rem, 1fr));
+  overflow-x: auto;
+  padding: 0.25rem;
+  border-radius: 12px;
+  border-bottom: 4px solid #5a3622;
+  background: linear-gradient(#1f1116, #38211a);
+}
+
+.slot {
+  display: grid;
+  grid-template-columns: auto auto;
+  justify-content: center;
+  align-content: start;
+  gap: 0.1rem 0;
+  padding: 0.4rem 0 0.2rem;
+  border-radius: 8px;
+  color: var(--cream);
+  font-size: 0.72rem;
+  line-height: 1.25;
+  text-align: center;
+  outline-offset: -2px;
+}
+
+.slot:disabled { opacity: 0.55; }
+.slot.out { opacity: 1; }
+.slot[aria-pressed=true] { background: #ffffff1c; }
+.slot strong, .slot small { grid-column: 1 / -1; white-space: nowrap; }
+.slot strong { font-weight: 600; letter-spacing: -0.02em; }
+.slot small { font-size: inherit; color: #d3b9a6; }
+
+.cover {
+  position: relative;
+  width: clamp(3rem, 8.4vh, 5rem);
+  margin-bottom: 0.15rem;
+  justify-self: center;
+  transition: translate 0.15s, rotate 0.15s;
+}
+
+.cover :global(svg) { display: block; width: 100%; height: auto; border-radius: 3px; box-shadow: 0 3px 6px #0008; }
+.slot:enabled:hover .cover { translate: 0 -4px; rotate: -2deg; }
+
+.sticker {
+  position: absolute;
+  inset: auto -4px 3px;
+  rotate: -6deg;
+  border-radius: 3px;
+  background: var(--night);
+  color: var(--record);
+  font-weight: 700;
+}

@@ -1,0 +1,34 @@
+import ../game
+import ../rules/records { Record }
+import ./colors { color_of }
+import ./sleeve { Sleeve, cover_of }
+
+pub view Crate() {
+  <section class="crate" aria-label="Your crate">
+    for record in Record.all { <Slot record={record}/> }
+  </section>
+}
+
+view Slot(record: Record) {
+  live is_playing = game.night.mixer.playing.record == record
+  live is_cued = game.night.mixer.cued?.record == record
+
+  <button
+    class="plain slot"
+    class.out={@is_playing or @is_cued}
+    aria-label="Cue {record.title}"
+    aria-description="{record.year} {record.style}, {record.bpm} bpm, with {cover_of(record)} on the cover"
+    aria-pressed={@is_cued}
+    disabled={@is_playing or game.night.mixer.blend is not none}
+    style.--record={color_of(record)}
+    on.click={game.make(:cue(record))}
+  >
+    <span class="cover">
+      <Sleeve record={record}/>
+      if @is_playing { <span class="sticker">"Playing"</span> }
+      if @is_cued { <span class="sticker">"Next"</span> }
+    </span>
+    <strong>{record.title}</strong>
+    <small>"{record.year} · {record.bpm} bpm"</small>
+  </button>
+}

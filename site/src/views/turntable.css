@@ -1,0 +1,33 @@
+.turntable {
+  display: grid;
+  grid-template: auto 1fr / 4.75rem minmax(0, 1fr);
+  gap: 0.3rem 0.6rem;
+  align-items: center;
+  padding: 0.6rem 0.75rem;
+  border-radius: 12px;
+  background: var(--panel);
+}
+
+.empty-deck { grid-template-rows: 1fr; --record: var(--dim); outline: 1px dashed var(--edge); outline-offset: -1px; background: none; }
+
+.label { display: grid; line-height: 1.25; }
+.label small { font-size: 0.75rem; color: var(--dim); }
+.label .eyebrow { font-size: 0.65rem; font-weight: 700; letter-spacing: 0.12em; text-transform: uppercase; color: var(--record); }
+h2 { margin: 0; font: 600 1.05rem/1.2 var(--font-heading); }
+
+.speed { grid-column: 1 / -1; display: grid; grid-template-columns: 1fr auto auto; gap: 0.15rem 0.3rem; align-items: center; }
+.speed p { margin: 0; font-size: 0.75rem; color: var(--dim); }
+.speed input { grid-column: 1 / -1; width: 100%; margin: 0; --primary: var(--record); }
+.tempo { font-size: 1.35rem; line-height: 1; font-variant-numeric: tabular-nums; color: var(--record); }
+
+.mat { fill: #1d1024; stroke: #55425f; stroke-width: 2; }
+.disc-label { fill: var(--record); }
+.tone-arm { fill: none; stroke: #d8cbd9; stroke-width: 3; stroke-linecap: round; transform-origin: 43px -43px; transition: rotate 0.4s; }
+.turning .tone-arm { rotate: 14deg; }
+
+@media (prefers-reduced-motion: no-preference) {
+  .disc { animation: turn 1.8s linear infinite paused; }
+  .turning .disc { animation-play-state: running; }
+}
+
+@keyframes turn { to { rotate: 1turn; } }
