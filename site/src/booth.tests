@@ -1,5 +1,5 @@
 import test_tabs { css, wait }
-import ./player { start_night, time }
+import ./player { advice, bring_in, dancers, finish_blend, start_night, time }
 
 with test_tabs
 
@@ -29,4 +29,65 @@ test "slowing the playing record slows the night" {
   tab.type("Speed of the playing record", "1100")
   wait(1m)
   expect time(tab) == "8:27 pm"
+}
+
+test "the advice and the chart follow the speeds and the length" {
+  tab = start_night()
+  expect tab.is_disabled("Bring it in") and tab.count(css(".beat")) == 0
+  tab.click("Cue Neon Telephone")
+
+  // 114 against 118 loses 33 thousandths a beat, so beats 0 to 6 are within 200.
+  expect advice(tab) == "The next record is too slow. It will clash in 7 beats."
+  expect tab.count(css(".beat")) == 32 and tab.count(css(".beat.clashing")) == 25
+  tab.type("Speed of the next record", "1185")
+  expect advice(tab) == "Close enough for a blend this long."
+  tab.click("4 phrases")
+  expect advice(tab) == "The next record is too fast. It will clash in 51 beats."
+  expect tab.count(css(".beat")) == 64 and tab.count(css(".beat.clashing")) == 13
+
+  // The last beat is 252 ahead, which puts it above the middle of the chart.
+  expect tab.attribute(css(".beat:last-child"), "d") == "M317 8h0.01"
+  tab.type("Speed of the next record", "1180")
+  expect advice(tab) == "The speeds match."
+  tab.click("Cue Pineapple Motel")
+  expect advice(tab) == "Too slow. You’ll have to slow the playing record too."
+  tab.click("Cue Houseplant")
+  expect advice(tab) == "These can’t be matched. Cut, or go by way of another record."
+}
+
+test "a blend puts two years on one floor, and then hands over" {
+  tab = start_night()
+  bring_in(tab, "Neon Telephone", 1200)
+  expect tab.is_disabled("In 4…") and tab.is_disabled("Cue Houseplant")
+  expect tab.is_disabled("Quick cut")
+  wait(6s)
+  expect tab.is_visible("Phrase 1 of 2")
+  expect dancers(tab) == ["Mo ’84", "Geoff ’78", "Tom ’84", "Bev ’78", "Juno ’78", "Lenny ’84"]
+  finish_blend(tab)
+  expect tab.texts(css(".turntable h2")) == ["Neon Telephone", "Nothing yet"]
+  expect tab.texts(css(".tempo")) == ["120.0"]
+    and tab.value("Speed of the playing record") == "1200"
+  expect dancers(tab) == ["Tom ’84", "Lenny ’84"]
+}
+
+test "a clash clears the floor, and matching the speeds fills it again" {
+  tab = start_night()
+  tab.click("Cue Neon Telephone")
+  tab.click("Bring it in")
+  wait(8s)
+  expect advice(tab) == "The next record is too slow. Dancers are sitting down!"
+  expect dancers(tab).is_empty()
+  tab.type("Speed of the next record", "1180")
+  wait(7s)
+  expect dancers(tab).size == 6
+}
+
+test "a blend can be set up during a pause, and starting it ends the pause" {
+  tab = start_night()
+  tab.click("Pause")
+  tab.click("Cue Houseplant")
+  tab.click("Quick cut")
+  tab.click("Bring it in")
+  wait(5s)
+  expect tab.texts(css(".turntable h2")) == ["Houseplant", "Nothing yet"]
 }

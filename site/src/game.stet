@@ -1,11 +1,14 @@
 // The page's state, and the clock that moves the night along.
-import ./rules/mixer { Move }
+import ./rules/mixer { Length, Move }
 import ./rules/night { Night }
 
 pub type Phase = arriving | playing | paused | over
 
 pub var phase = Phase.arriving
 pub var night = Night()
+
+// How long the next blend is to be.
+pub var length = Length.two_phrases
 
 // A tempo is in tenths of a beat a minute.
 pub live beat_length = 10m / @night.mixer.playing.tempo
@@ -20,6 +23,19 @@ pub fn pause() {
 
 // The DJ can still get ready while the night is paused.
 pub fn make(move: Move) { @night.apply(move) }
+
+pub fn choose_length(choice: Length) {
+  if @night.mixer.blend is none { @length = choice }
+}
+
+pub live can_blend = @night.mixer.cued is not none and @night.mixer.blend is none
+
+// Starting a blend also ends a pause.
+pub fn start_blend() {
+  if not @can_blend { return }
+  make(:start_blend(@length))
+  play()
+}
 
 task keep_time {
   run while @phase == :playing

@@ -1,5 +1,5 @@
 // What the page tests do and look at.
-import test_tabs { BrowserTab, css, open_tab }
+import test_tabs { BrowserTab, css, open_tab, wait }
 
 pub fn start_night() -> BrowserTab {
   tab = open_tab("/")
@@ -10,3 +10,18 @@ pub fn start_night() -> BrowserTab {
 pub fn dancers(tab: BrowserTab) -> List<Text> { tab.texts(css(".name-tag")) }
 
 pub fn time(tab: BrowserTab) -> Text { tab.texts(css("[role=timer]")).join("") }
+
+pub fn advice(tab: BrowserTab) -> Text { tab.texts(css(".advice")).join("") }
+
+// Cues a record, sets both turntables to one tempo and starts the blend.
+pub fn bring_in(tab: BrowserTab, title: Str, tempo: Int, length: Str = "2 phrases") {
+  tab.click("Cue {title}")
+  tab.type("Speed of the playing record", "{tempo}")
+  tab.type("Speed of the next record", "{tempo}")
+  tab.click(length)
+  tab.click("Bring it in")
+}
+
+pub fn finish_blend(tab: BrowserTab) {
+  while not tab.is_visible(css("h2", text: "Nothing yet")) { wait(2s) }
+}

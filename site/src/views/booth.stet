@@ -1,4 +1,5 @@
 import ../game
+import ./blend_panel { BlendPanel }
 import ./turntable { EmptyTurntable, Turntable }
 
 pub view Booth() {
@@ -13,5 +14,6 @@ pub view Booth() {
     } else {
       <EmptyTurntable/>
     }
+    <BlendPanel/>
   </section>
 }

@@ -1,0 +1,36 @@
+import ./dj { run }
+import ./night { Night }
+import ./records { Record }
+
+fn disco_into(record: Record, tempo: Int) -> Night {
+  var night = Night()
+  run(edit night, 24)
+  night.apply(:cue(record))
+  night.apply(:set_cued_tempo(tempo))
+  night
+}
+
+test "a longer blend needs a closer match" {
+  // Half a beat a minute loses 4 thousandths on each beat, which passes 200 after 51 beats.
+  mixer = disco_into(:telephone, 1175).mixer
+  expect advise(mixer, :three_phrases) == :close_enough
+  expect advise(mixer, :four_phrases) == :clash(51, true, false)
+}
+
+test "some records need both turntables moved, and some can't be reached" {
+  expect advise(disco_into(:pineapple, 1100).mixer, :two_phrases) == :clash(3, true, true)
+  expect advise(disco_into(:ferry, 1012).mixer, :two_phrases) == :out_of_reach
+  expect advise(disco_into(:ferry, 1012).mixer, :cut) == :just_a_cut
+}
+
+test "a blend that's called safe never drifts far enough to lose a dancer" {
+  tempo = each(1170..1191)
+  length = each(Length.two_phrases, Length.four_phrases)
+  var night = disco_into(:telephone, tempo)
+  if advise(night.mixer, length) is :clash(_, _, _) { return }
+  night.apply(:start_blend(length))
+  while night.mixer.blend is not none {
+    expect night.mixer.drift().abs() <= 200
+    night.advance()
+  }
+}
