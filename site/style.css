@@ -19,9 +19,13 @@ body { background: var(--night); color: var(--cream); }
 
 /* The look's grays would be cold against the plum of the hall. */
 :root {
-  --background: var(--night);
-  --card: var(--panel);
-  --popover: var(--panel);
+  --foreground: #fdf3e3;
+  --muted-foreground: #cdb9d2;
+  --background: #170c1d;
+  --sidebar: #170c1d;
+  --selected: #4b2f5a;
+  --card: #24142c;
+  --popover: #24142c;
   --secondary: #3c2548;
   --muted: #301b3a;
   --accent: #4b2f5a;

@@ -1,7 +1,10 @@
+import ./speakers { Speakers, WebAudio }
 import ./views/booth { Booth }
 import ./views/crate { Crate }
 import ./views/hall { Hall }
 import ./views/top_bar { TopBar }
+
+with Speakers = WebAudio {}
 
 view Page() {
   <main class="night">

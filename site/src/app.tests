@@ -1,7 +1,7 @@
 import test_tabs { css, open_tab, role, wait }
-import ./player { dancers, start_night, time }
+import ./player { SilentSpeakers, dancers, start_night, time }
 
-with test_tabs
+with test_tabs, Speakers = SilentSpeakers {}
 
 test "everyone is seated until the music starts" {
   tab = open_tab("/")

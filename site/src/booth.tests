@@ -1,7 +1,8 @@
 import test_tabs { css, wait }
-import ./player { advice, bring_in, dancers, finish_blend, start_night, time }
+import ./player { SilentSpeakers, advice, bring_in, dancers, finish_blend, start_night, time }
+import ./speakers { Speakers }
 
-with test_tabs
+with test_tabs, Speakers = SilentSpeakers {}
 
 test "picking a record puts it on the second turntable at its own speed" {
   tab = start_night()

@@ -1,6 +1,8 @@
 // The page's state, and the clock that moves the night along.
+import ./music/mix
 import ./rules/mixer { Length, Move }
 import ./rules/night { Night }
+import ./speakers { Speakers }
 
 pub type Phase = arriving | playing | paused | over
 
@@ -10,16 +12,31 @@ pub var night = Night()
 // How long the next blend is to be.
 pub var length = Length.two_phrases
 
+// These change what the player hears, and not what the guests do.
+pub var is_muted = false
+pub var wears_headphones = false
+
 // A tempo is in tenths of a beat a minute.
 pub live beat_length = 10m / @night.mixer.playing.tempo
 
 pub fn play() {
-  if @phase != :over { @phase = :playing }
+  if @phase == :over { return }
+  @phase = :playing
+  Speakers.switch_on()
 }
 
 pub fn pause() {
-  if @phase == :playing { @phase = :paused }
+  if @phase != :playing { return }
+  @phase = :paused
+  Speakers.hush()
 }
+
+pub fn toggle_mute() {
+  @is_muted = not @is_muted
+  if @is_muted { Speakers.hush() }
+}
+
+pub fn toggle_headphones() { @wears_headphones = @can_blend and not @wears_headphones }
 
 // The DJ can still get ready while the night is paused.
 pub fn make(move: Move) { @night.apply(move) }
@@ -34,6 +51,7 @@ pub live can_blend = @night.mixer.cued is not none and @night.mixer.blend is non
 pub fn start_blend() {
   if not @can_blend { return }
   make(:start_blend(@length))
+  @wears_headphones = false
   play()
 }
 
@@ -42,6 +60,8 @@ task keep_time {
 
   var due = Clock.monotonic()
   while not @night.is_over() {
+    sound_beat()
+
     // Each beat is timed from when the last was due, so that small delays don't add up. After a
     // long one the night carries on from where it was, and doesn't rush to catch up.
     due = max(due, Clock.monotonic() - 100ms) + @beat_length
@@ -50,6 +70,13 @@ task keep_time {
   }
 
   @phase = :over
+}
+
+fn sound_beat() {
+  if @is_muted { return }
+  decks = @night.mixer
+  notes = if @wears_headphones { mix.headphone_notes(decks) } else { mix.room_notes(decks) }
+  Speakers.play_beat(notes, mix.beat_seconds(decks.playing.tempo))
 }
 
 task pause_when_hidden {

@@ -1,5 +1,16 @@
 // What the page tests do and look at.
 import test_tabs { BrowserTab, css, open_tab, wait }
+import ./music/instruments { Note }
+import ./speakers { Speakers }
+
+// With these a test needs no real browser.
+pub data SilentSpeakers {}
+
+pub SilentSpeakers is Speakers {
+  fn switch_on(self) {}
+  fn play_beat(self, _notes: [Note], _seconds: F64) {}
+  fn hush(self) {}
+}
 
 pub fn start_night() -> BrowserTab {
   tab = open_tab("/")

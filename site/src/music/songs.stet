@@ -88,7 +88,7 @@ fn song_of(record: Record) -> Song {
     :sunrise => Song {
       chords: "DAFGDAFG",
       tune: "a..a..g. e..e..c. f..f..a. g-.d-.e. a..a..g. e..g..a. a..g..f. d---....",
-      lead: :voice,
+      lead: :reed,
       backing: (:piano, "7-.7-.7-..7-.7-."),
       bass: (:synth_bass, "..1-..1-..1-.18."),
       drums: ["k...k...k...k...", "....c.......c..c", "hho.hho.hho.hho."],

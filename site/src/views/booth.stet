@@ -1,3 +1,4 @@
+import icons { Icon }
 import ../game
 import ./blend_panel { BlendPanel }
 import ./turntable { EmptyTurntable, Turntable }
@@ -10,7 +11,18 @@ pub view Booth() {
       on.tempo={game.make(:set_playing_tempo(value))}
     />
     if game.night.mixer.cued is some(deck) {
-      <Turntable name="next" deck={deck} on.tempo={game.make(:set_cued_tempo(value))}/>
+      <Turntable name="next" deck={deck} on.tempo={game.make(:set_cued_tempo(value))}>
+        <button
+          class="small icon"
+          aria-label="Listen in the headphones"
+          title="Listen in the headphones. The guests can’t hear it."
+          aria-pressed={game.wears_headphones}
+          disabled={not game.can_blend}
+          on.click={game.toggle_headphones()}
+        >
+          <Icon name={icons.headphones}/>
+        </button>
+      </Turntable>
     } else {
       <EmptyTurntable/>
     }

@@ -1,6 +1,7 @@
 import icons { Icon }
 import ../game
 import ../rules/records { bar_beats }
+import ../speakers
 
 // The night begins at eight, and a bar takes a minute.
 pub fn time_at(beat: Int) -> Text {
@@ -16,6 +17,20 @@ pub view TopBar() {
   <header>
     <h1>"They’re Playing Our Song"</h1>
     <p role="timer">{time_at(game.night.beat())}</p>
+    if speakers.is_broken {
+      <small role="status">
+        "This browser can’t make the sound, but the guests can still hear it."
+      </small>
+    } else {
+      <button
+        class="small icon"
+        aria-label="Mute"
+        aria-pressed={game.is_muted}
+        on.click={game.toggle_mute()}
+      >
+        <Icon name={if game.is_muted { icons.volume_x } else { icons.volume_2 }}/>
+      </button>
+    }
     if game.phase == :playing {
       <button class="small" on.click={game.pause()}><Icon name={icons.pause}/>"Pause"</button>
     } else {

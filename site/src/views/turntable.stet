@@ -5,8 +5,8 @@ import ./colors { color_of }
 
 fn tempo_text(tempo: Int) -> Text { "{tempo / 10}.{tempo % 10}" }
 
-// `name` is "playing" or "next".
-pub view Turntable(name: Str, deck: Deck, on.tempo: Int) {
+// `name` is "playing" or "next". The children are any further buttons.
+pub view Turntable(name: Str, deck: Deck, on.tempo: Int, children: view()) {
   record = deck.record
 
   <div class="turntable" data-deck={name} style.--record={color_of(record)}>
@@ -19,6 +19,7 @@ pub view Turntable(name: Str, deck: Deck, on.tempo: Int) {
     </div>
     <div class="speed">
       <p><b class="tempo">{tempo_text(deck.tempo)}</b>" bpm"</p>
+      children()
       <button
         class="small icon"
         aria-label="Slow down the {name} record"

@@ -1,0 +1,67 @@
+// Sends notes to the synthesizer on the browser's audio thread.
+import browser
+import sound
+import ./music/instruments { Note }
+import ./music/synth { Synth }
+
+pub port Speakers {
+  // A browser allows sound only after a click or a key press, so this is called in one.
+  switch_on()
+
+  // Plays a beat that lasts `seconds`, straight after the one before.
+  play_beat(notes: [Note], seconds: F64)
+  hush()
+}
+
+pub data WebAudio {}
+
+pub WebAudio is Speakers {
+  fn switch_on(self) { wake() }
+  fn play_beat(self, notes: [Note], seconds: F64) { send(:beat(notes, seconds)) }
+  fn hush(self) { send(:hush) }
+}
+
+type Message = beat(notes: List<Note>, seconds: F64) | hush
+
+var context: AudioContext? = none
+
+// While the synthesizer is starting, only the latest message is worth keeping.
+var outbox: Message? = none
+
+// This is true if the browser turned out to have no way to make the sound.
+pub var is_broken = false
+
+action wake() {
+  restart if running
+
+  if not window.supports("AudioContext") { @is_broken = true }
+  if @is_broken { return }
+  if @context is none { @context = AudioContext() }
+  audio = @context else return
+  await audio.resume() catch _ { @is_broken = true }
+}
+
+fn send(message: Message) { @outbox = message }
+
+task run_synth {
+  run while @context is not none
+
+  audio = @context else return
+  rate = audio.sample_rate
+  var (node, synth) = await sound.keep(audio, () => Synth(rate), Synth.fill, channels: 2) else {
+    @is_broken = true
+    return
+  }
+
+  node.connect(audio.destination)
+  loop {
+    await until @outbox is not none
+    match @outbox.take() {
+      // Beats that were queued while the device had the sound suspended would all come at once.
+      some(:beat(notes, seconds)) if audio.state == :running => {
+        await synth.run((edit it) => it.queue_beat(notes, seconds))
+      }
+      else => await synth.run((edit it) => it.hush())
+    }
+  }
+}

@@ -1,0 +1,15 @@
+import test_tabs { wait }
+import ./player { dancers, start_night }
+
+test "the night starts, pauses and goes on with the browser's own audio" with test_tabs {
+  tab = start_night()
+  tab.set_frame_rate(4)
+  wait(2s)
+  tab.click("Pause")
+  tab.click("Play")
+
+  // The fourth beat starts over, and the last of the three gets up on the seventh.
+  wait(2100ms)
+  expect dancers(tab).size == 3
+  expect tab.is_visible("Mute")
+}
