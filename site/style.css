@@ -17,17 +17,13 @@
 
 body { background: var(--night); color: var(--cream); }
 
-/* The look's grays would be cold against the plum of the hall. */
+/* The look's grays would be cold against the plum of the hall. The page is always dark. */
 :root {
-  --foreground: #fdf3e3;
-  --muted-foreground: #cdb9d2;
-  --background: #170c1d;
-  --sidebar: #170c1d;
-  --selected: #4b2f5a;
-  --card: #24142c;
-  --popover: #24142c;
-  --secondary: #3c2548;
-  --muted: #301b3a;
-  --accent: #4b2f5a;
+  --background: light-dark(#fff, #170c1d);
+  --card: light-dark(#fff, #24142c);
+  --popover: light-dark(#fff, #24142c);
+  --secondary: light-dark(#fff, #3c2548);
+  --muted: light-dark(#fff, #301b3a);
+  --accent: light-dark(#fff, #3c2548);
   --border: var(--edge);
 }

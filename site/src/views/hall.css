@@ -19,6 +19,10 @@ text { text-anchor: middle; }
 .spotlight { opacity: 0.7; }
 .humming { font-size: 22px; }
 
+.courage circle { fill: #1d1024; stroke: #6b5476; stroke-width: 4; }
+.courage .gathered { fill: none; stroke: var(--gold); rotate: -90deg; transition: stroke-dasharray var(--beat) linear; }
+.courage path { stroke: var(--cream); stroke-width: 3; stroke-linecap: round; }
+
 @media (prefers-reduced-motion: no-preference) {
   .guest { transition: translate 1.1s ease-in-out; }
 

@@ -1,12 +1,14 @@
 // The hall, with everyone in it.
 import ../game
-import ../rules/guests { Guest, Mood, mood_of }
+import ../rules/guests { Guest, Mood, Tie, mood_of }
 import ../rules/night { night_beats }
-import ../rules/records { Record }
+import ../rules/records { Record, phrase_beats }
+import ../rules/talk { standing }
+import ./bubbles { Bubbles }
 import ./colors { color_of }
 import ./figure { Figure }
 import ./looks { look_of }
-import ./places { place_of, seat_of }
+import ./places { meeting_place, place_of, seat_of }
 import ./room
 
 pub view Hall() {
@@ -31,7 +33,9 @@ pub view Hall() {
         for guest in Guest.all { <Chair guest={guest}/> }
         for guest in Guest.all { <Person guest={guest}/> }
         for guest in Guest.all { <PlaceCard guest={guest}/> }
+        for tie in Tie.all { <Courage tie={tie}/> }
       </svg>
+      <Bubbles/>
     </div>
   </section>
 }
@@ -88,6 +92,26 @@ view NameTag(guest: Guest, record: Record) {
     "{guest.called} "
     <tspan fill={color_of(record)}>"’{(record.year % 100).zero_pad(2)}"</tspan>
   </text>
+}
+
+// A ring between two people who might talk, which closes as they share a phrase.
+view Courage(tie: Tie) {
+  live shared = game.night.shared_beats(tie.first, tie.second)
+  live are_both_up = [tie.first, tie.second].all(guest => game.night.stance(guest) is :dancing(_))
+
+  if @shared > 0 and @are_both_up and standing(tie, game.night.talks).is_open() {
+    place = meeting_place(tie)
+    <g class="courage" transform="translate({place.x} {place.y - 80})">
+      <circle r="12"/>
+      <circle
+        class="gathered"
+        r="12"
+        pathLength={phrase_beats}
+        stroke-dasharray="{min(@shared, phrase_beats)} {phrase_beats}"
+      />
+      <path d="M-5 0h.1M0 0h.1M5 0h.1"/>
+    </g>
+  }
 }
 
 view Chair(guest: Guest) {

@@ -1,0 +1,37 @@
+import test_tabs { css, wait }
+import ./player { SilentSpeakers, bring_in, dancers, start_night }
+import ./speakers { Speakers }
+
+with test_tabs, Speakers = SilentSpeakers {}
+
+test "a ring closes over a phrase, and then the two step aside and talk" {
+  // At 120 a beat is half a second. The blend starts on beat 4, and Geoff is up on beat 7.
+  tab = start_night()
+  bring_in(tab, "Neon Telephone", 1200)
+  wait(6100ms)
+  expect tab.attribute(css(".gathered"), "stroke-dasharray") == "5 16"
+  wait(5s)
+  expect tab.attribute(css(".gathered"), "stroke-dasharray") == "15 16"
+  expect tab.count(css(".bubble")) == 0
+  wait(500ms)
+  expect tab.texts(css(".bubble"))
+    == ["Mo, giddy We once got nine girls in a phone booth to this. I was the ceiling."]
+  expect tab.count(css(".courage")) == 0 and tab.count(css(".guest.talking")) == 2
+  expect dancers(tab) == ["Tom ’84", "Bev ’78", "Juno ’78", "Lenny ’84"]
+  wait(12s)
+  expect tab.texts(css(".bubble"))
+    == ["Geoff, giddy And you still stand close enough to get burned."]
+  wait(4s)
+  expect tab.count(css(".bubble")) == 0
+}
+
+test "two conversations at once have a window each" {
+  tab = start_night()
+  bring_in(tab, "Cherry Cola", 1200, length: "Quick cut")
+  wait(16s)
+  bring_in(tab, "Umbrella Weather", 1120)
+  wait(15s)
+  expect tab.texts(css(".bubble b")) == ["Bev, wistful", "Winston, giddy"]
+  expect tab.attribute(css(".bubble:first-child"), "style")
+    != tab.attribute(css(".bubble:last-child"), "style")
+}

@@ -1,0 +1,34 @@
+.bubble {
+  --tail: 39%;
+  position: absolute;
+  left: var(--x);
+  bottom: 73.5%;
+  width: 24.5%;
+  margin: 0;
+  padding: 0.4em 0.65em 0.5em;
+  translate: -50% 0;
+  border-radius: 0.8em;
+  background: var(--cream);
+  box-shadow: 0 0 0 3px var(--mood), 0 6px 16px #0009;
+  color: var(--ink);
+  font-size: clamp(0.68rem, min(1.55cqw, 3.2cqh), 1.1rem);
+  line-height: 1.25;
+}
+
+.reply { --tail: 61%; }
+b { display: block; font-size: 0.82em; color: #7a4468; }
+
+.bubble::after {
+  content: "";
+  position: absolute;
+  top: 100%;
+  left: calc(var(--tail) - 8px);
+  border: 8px solid transparent;
+  border-top: 11px solid var(--mood);
+}
+
+@media (prefers-reduced-motion: no-preference) {
+  .bubble { animation: speak 0.25s ease-out; }
+}
+
+@keyframes speak { from { opacity: 0; scale: 0.9; } }
