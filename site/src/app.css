@@ -12,3 +12,5 @@
   margin: 0 auto;
   padding: 0.5rem 0.75rem;
 }
+
+aside { grid-area: side; display: grid; grid-template-rows: minmax(0, 4fr) minmax(0, 5fr); gap: 0.5rem; contain: size; }

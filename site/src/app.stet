@@ -2,6 +2,7 @@ import ./speakers { Speakers, WebAudio }
 import ./views/booth { Booth }
 import ./views/crate { Crate }
 import ./views/hall { Hall }
+import ./views/napkins { Napkins }
 import ./views/top_bar { TopBar }
 
 with Speakers = WebAudio {}
@@ -12,5 +13,6 @@ view Page() {
     <Hall/>
     <Booth/>
     <Crate/>
+    <aside><Napkins/></aside>
   </main>
 }

@@ -3,11 +3,13 @@ import ./music/mix
 import ./rules/mixer { Length, Move }
 import ./rules/night { Night }
 import ./speakers { Speakers }
+import ./story/notebook { Notebook }
 
 pub type Phase = arriving | playing | paused | over
 
 pub var phase = Phase.arriving
 pub var night = Night()
+pub var notebook = Notebook()
 
 // How long the next blend is to be.
 pub var length = Length.two_phrases
@@ -67,6 +69,7 @@ task keep_time {
     due = max(due, Clock.monotonic() - 100ms) + @beat_length
     await sleep(due - Clock.monotonic())
     @night.advance()
+    @notebook.watch(@night)
   }
 
   @phase = :over
