@@ -13,4 +13,4 @@
   padding: 0.5rem 0.75rem;
 }
 
-aside { grid-area: side; display: grid; grid-template-rows: minmax(0, 4fr) minmax(0, 5fr); gap: 0.5rem; contain: size; }
+aside { grid-area: side; display: grid; grid-template-rows: minmax(0, 2fr) minmax(0, 3fr); gap: 0.5rem; contain: size; }

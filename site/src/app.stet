@@ -3,6 +3,7 @@ import ./views/booth { Booth }
 import ./views/crate { Crate }
 import ./views/hall { Hall }
 import ./views/napkins { Napkins }
+import ./views/notes { Notes }
 import ./views/top_bar { TopBar }
 
 with Speakers = WebAudio {}
@@ -13,6 +14,6 @@ view Page() {
     <Hall/>
     <Booth/>
     <Crate/>
-    <aside><Napkins/></aside>
+    <aside><Napkins/><Notes/></aside>
   </main>
 }

@@ -1,5 +1,5 @@
-import test_tabs { css, wait }
-import ./player { SilentSpeakers, bring_in, start_night }
+import test_tabs { css, role, wait }
+import ./player { SilentSpeakers, bring_in, finish_blend, start_night }
 import ./speakers { Speakers }
 
 with test_tabs, Speakers = SilentSpeakers {}
@@ -17,4 +17,45 @@ test "requests arrive through the night, and each goes once its writer hears the
   expect tab.texts(css(".signature")) == ["Geoff", "Carol", "Priya", "Kit"]
   expect tab.texts(css(".requests h2")) == ["Requests 4"]
   expect tab.texts(css(".plea q")) == ["Anything but the power ballad. I am begging you."]
+}
+
+test "a memory is noted only once its record has been heard" {
+  tab = start_night()
+  tab.click("Cue Neon Telephone")
+  wait(1s)
+  expect tab.count(css(".memory")) == 3 and tab.count(css(".memories .unknown")) == 39
+  expect tab.is_visible(role(:img, "Mirrorball Heart makes Geoff giddy"))
+  bring_in(tab, "Umbrella Weather", 1100)
+  wait(3s)
+  expect tab.count(css(".memory")) == 6 and tab.count(css(".face[title]")) == 6
+  expect tab.is_visible(role(:img, "Umbrella Weather makes Dez wistful"))
+  expect tab.count(css(`[aria-label="Cue Umbrella Weather"] [title="Carol: tender"]`)) == 1
+}
+
+test "the list says who has made up and who has quarreled" {
+  tab = start_night()
+  expect tab.is_visible(role(:tab, "Who should talk (0 of 7)"))
+  bring_in(tab, "Neon Telephone", 1140)
+  finish_blend(tab)
+  bring_in(tab, "Sunrise Again", 1200)
+  wait(40s)
+  expect tab.is_visible(role(:tab, "Who should talk (1 of 7)"))
+  expect tab.texts(css("[data-tie=parents] .standing")) == ["Talked at last."]
+  expect tab.texts(css("[data-tie=bandmates] .standing")) == ["One more try."]
+  expect tab.texts(css("[data-tie=sisters] .standing")).is_empty()
+}
+
+test "what was overheard is kept, and never runs ahead of what's been said" {
+  tab = start_night()
+  tab.click("Overheard")
+  expect tab.has_text(css(".notes"), "Nobody has talked yet.")
+  bring_in(tab, "Neon Telephone", 1200)
+  wait(16s)
+  expect tab.texts(css(".notes h3")) == ["Mo and Geoff, talking 8:05 pm"]
+  expect tab.texts(css(".notes article b")) == ["Mo:", "Geoff:"]
+  expect tab.is_visible(role(:tab, "Who should talk (0 of 7)"))
+  wait(30s)
+  expect tab.texts(css(".notes h3")) == ["Mo and Geoff, a good laugh 8:05 pm"]
+  expect tab.texts(css(".notes article p"))[2]
+    == "Mo: You still dance like a man putting out a fire."
 }

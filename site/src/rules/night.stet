@@ -66,6 +66,10 @@ pub fn Night.dancers(self) -> List<Guest> {
 
 pub fn Night.talks_now(self) -> List<Talk> { @talks.filter(talk => talk.is_on_at(@beat())) }
 
+pub fn Night.finished_talks(self) -> List<Talk> {
+  @talks.filter(talk => not talk.is_on_at(@beat()))
+}
+
 pub fn Night.is_talking(self, guest: Guest) -> Bool {
   @talks.any(talk => talk.has(guest) and talk.is_on_at(@beat()))
 }

@@ -58,3 +58,5 @@ pub fn standing(tie: Tie, talks: [Talk]) -> Standing {
 }
 
 pub fn Standing.is_open(self) -> Bool { self is :unspoken | :quarreled }
+
+pub fn mended_count(talks: [Talk]) -> Int { Tie.all.count(tie => standing(tie, talks) == :mended) }

@@ -16,7 +16,7 @@ fn note(phrase: Int, guest: Guest, record: Record, words: Str) -> Request {
 const requests: List<Request> = [
   note(0, :kit, :cherry, "um. grandpa’s soul record? it’s named after a drink. no worries if not"),
   note(0, :priya, :foxes, "The stompy one from 2011, with the animal. No reason."),
-  note(0, :mo, :telephone, "The PHONE one!! Eighties!! Quick, while that man is still dancing"),
+  note(0, :mo, :telephone, "The PHONE one!! Eighties!! I don’t care WHO else is dancing"),
   note(4, :carol, :umbrella, "Sorry to bother you. Is there one about needing a raincoat?"),
   note(4, :geoff, :thunder, "Anything but the power ballad. I am begging you."),
   note(8, :bev, :cherry, "MOM’S ONE. 1966. Fruit on the front. Mwah"),

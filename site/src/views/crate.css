@@ -10,6 +10,7 @@
 }
 
 .slot {
+  --cover: clamp(3.5rem, 8.6vh, 4.6rem);
   display: grid;
   grid-template-columns: auto auto;
   justify-content: center;
@@ -24,7 +25,7 @@
   outline-offset: -2px;
 }
 
-.slot:disabled { opacity: 0.55; }
+.slot:disabled { opacity: 0.8; }
 .slot.out { opacity: 1; }
 .slot[aria-pressed=true] { background: #ffffff1c; }
 .slot strong, .slot small { grid-column: 1 / -1; white-space: nowrap; }
@@ -33,9 +34,9 @@
 
 .cover {
   position: relative;
-  width: clamp(3rem, 8.4vh, 5rem);
+  width: var(--cover);
   margin-bottom: 0.15rem;
-  justify-self: center;
+  justify-self: end;
   transition: translate 0.15s, rotate 0.15s;
 }
 
@@ -51,3 +52,8 @@
   color: var(--record);
   font-weight: 700;
 }
+
+.faces { --portrait: calc(var(--cover) / 4); display: grid; align-content: start; margin-left: 0.25rem; }
+.face { display: grid; width: var(--portrait); height: var(--portrait); }
+.face :global(svg) { width: 100%; height: 100%; box-shadow: 0 0 0 1px var(--mood); }
+.unknown { scale: 0.6; border: 1.5px solid #8a6a5c; border-radius: 50%; }

@@ -1,6 +1,9 @@
 import ../game
+import ../rules/guests { Guest, mood_of }
 import ../rules/records { Record }
 import ./colors { color_of }
+import ./figure { Portrait }
+import ./moods { mood_color }
 import ./sleeve { Sleeve, cover_of }
 
 pub view Crate() {
@@ -28,7 +31,24 @@ view Slot(record: Record) {
       if @is_playing { <span class="sticker">"Playing"</span> }
       if @is_cued { <span class="sticker">"Next"</span> }
     </span>
+    <Faces record={record}/>
     <strong>{record.title}</strong>
     <small>"{record.year} · {record.bpm} bpm"</small>
   </button>
+}
+
+// The guests who have been seen to respond to a record, each in the mood that it put them in.
+view Faces(record: Record) {
+  <span class="faces">
+    for guest in Guest.all {
+      mood = mood_of(guest, record) else continue
+      if game.notebook.knows(guest, record) {
+        <span class="face" title="{guest.called}: {mood.name}" style.--mood={mood_color(mood)}>
+          <Portrait guest={guest} mood={mood}/>
+        </span>
+      } else {
+        <span class="face unknown"></span>
+      }
+    }
+  </span>
 }

@@ -1,0 +1,18 @@
+ul { margin: 0; padding: 0; list-style: none; }
+
+.pair { display: grid; grid-template-columns: 1fr 1fr; gap: 0.35rem 0.4rem; margin: 0; padding: 0.45rem 0.75rem; border-bottom: 1px solid var(--edge); }
+.pair p { grid-column: 1 / -1; margin: 0; font-size: 0.74rem; line-height: 1.3; color: var(--dim); }
+.mended { background: #17382f80; }
+.mended .standing { color: #7ff0b8; }
+.quarreled .standing { color: var(--gold); }
+.broken .standing { color: #ffa3ac; }
+
+.history { --portrait: 2.2rem; display: grid; grid-template-columns: auto 1fr; gap: 0.1rem 0.4rem; align-items: center; font-size: 0.82rem; line-height: 1.1; }
+.history > :global(.portrait) { grid-row: span 2; }
+.history small { font-size: 0.72rem; font-weight: 400; font-style: italic; color: var(--gold); }
+
+.memories { display: flex; gap: 0.55rem; }
+.memory, .unknown { position: relative; display: grid; flex: none; place-items: center; width: 1.55rem; height: 1.55rem; }
+.memory :global(.sleeve) { width: 100%; height: 100%; border-radius: 2px; }
+.memory :global(.portrait) { --portrait: 0.85rem; position: absolute; right: -0.45rem; bottom: -0.2rem; box-shadow: 0 0 0 1.5px var(--mood); }
+.unknown { border: 1px dashed #6b5476; border-radius: 2px; font-size: 0.7rem; color: var(--dim); }
