@@ -1,4 +1,7 @@
+import widgets/dialog
+import ./game
 import ./speakers { Speakers, WebAudio }
+import ./views/album { Album }
 import ./views/booth { Booth }
 import ./views/crate { Crate }
 import ./views/hall { Hall }
@@ -9,6 +12,11 @@ import ./views/top_bar { TopBar }
 with Speakers = WebAudio {}
 
 view Page() {
+  if game.phase == :over { <Album/> } else { <Wedding/> }
+  <dialog.ConfirmDialog/>
+}
+
+view Wedding() {
   <main class="night">
     <TopBar/>
     <Hall/>

@@ -33,6 +33,20 @@ pub fn pause() {
   Speakers.hush()
 }
 
+pub fn end_night() {
+  @phase = :over
+  Speakers.hush()
+}
+
+pub fn start_over() {
+  @night = Night()
+  @notebook.turn_page()
+  @length = :two_phrases
+  @wears_headphones = false
+  @phase = :arriving
+  play()
+}
+
 pub fn toggle_mute() {
   @is_muted = not @is_muted
   if @is_muted { Speakers.hush() }
@@ -72,7 +86,7 @@ task keep_time {
     @notebook.watch(@night)
   }
 
-  @phase = :over
+  end_night()
 }
 
 fn sound_beat() {

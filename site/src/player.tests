@@ -36,3 +36,8 @@ pub fn bring_in(tab: BrowserTab, title: Str, tempo: Int, length: Str = "2 phrase
 pub fn finish_blend(tab: BrowserTab) {
   while not tab.is_visible(css("h2", text: "Nothing yet")) { wait(2s) }
 }
+
+pub fn call_it_a_night(tab: BrowserTab) {
+  tab.click("Call it a night")
+  tab.click("Lights up")
+}

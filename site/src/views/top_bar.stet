@@ -1,4 +1,5 @@
 import icons { Icon }
+import widgets/dialog
 import ../game
 import ../rules/records { bar_beats }
 import ../speakers
@@ -12,6 +13,21 @@ pub fn time_at(beat: Int) -> Text {
 
 expect [0, 7, 240, 959, 960].map(time_at)
   == ["8:00 pm", "8:01 pm", "9:00 pm", "11:59 pm", "Midnight"]
+
+// The night waits while the question is open.
+action offer_to_end() {
+  skip if running
+
+  was_playing = game.phase == :playing
+  game.pause()
+  is_sure = await dialog.confirm(
+    "Call it a night?",
+    detail: "The lights come up, and everyone goes home.",
+    accept: "Lights up",
+    decline: "Keep playing",
+  )
+  if is_sure { game.end_night() } else if was_playing { game.play() }
+}
 
 pub view TopBar() {
   <header>
@@ -36,5 +52,6 @@ pub view TopBar() {
     } else {
       <button class="small primary" on.click={game.play()}><Icon name={icons.play}/>"Play"</button>
     }
+    <button class="small" on.click={offer_to_end()}>"Call it a night"</button>
   </header>
 }

@@ -1,0 +1,75 @@
+import test_tabs { css, wait }
+import ./player {
+  SilentSpeakers, bring_in, call_it_a_night, dancers, finish_blend, start_night, time,
+}
+import ./speakers { Speakers }
+
+with test_tabs, Speakers = SilentSpeakers {}
+
+test "a night with no blends ends at midnight with everyone alone" {
+  set_time_limit(2m)
+
+  // At 120 the night's 960 beats take eight minutes, and the first was a little longer.
+  tab = start_night()
+  tab.type("Speed of the playing record", "1200")
+  wait(8m)
+  expect time(tab) == "11:59 pm"
+  wait(1s)
+  expect tab.texts(css(".score")) == ["Midnight · 0 of 7 pairs made up"]
+  expect tab.count(css(".couple")) == 0 and tab.count(css(".single")) == 14
+  beats = Speakers.play_beat.calls.size
+  wait(5s)
+  expect beats == 960 and Speakers.play_beat.calls.size == 960
+}
+
+test "the account tells of a reunion, a new friendship and a quarrel" {
+  set_time_limit(2m)
+
+  tab = start_night()
+  bring_in(tab, "Neon Telephone", 1200)
+  finish_blend(tab)
+  bring_in(tab, "Sunrise Again", 1200)
+  finish_blend(tab)
+  bring_in(tab, "Mirrorball Heart", 1200, length: "Quick cut")
+  wait(20s)
+  bring_in(tab, "Neon Telephone", 1200, length: "3 phrases")
+  finish_blend(tab)
+  call_it_a_night(tab)
+
+  expect tab.has_text(css(".score"), "1 of 7 pairs made up")
+  expect tab.texts(css(".couple h3")) == ["Mo & Geoff", "Tom & Bev"]
+  expect tab.texts(css(".couple p"))[0]
+    == "Shared a taxi, purely to save money. It was seen going round the park twice."
+  expect tab.texts(css(".couple small"))[0]
+    == "8:05 pm, between Neon Telephone and Mirrorball Heart"
+  expect tab.texts(css(".single h3"))
+    == ["Priya", "Carol", "Juno", "Kit", "Winston", "Dez", "Ray", "Lenny", "Walt", "Odette"]
+  expect tab.texts(css(".single p"))[6]
+    == "Quarreled with Lenny, and has since thought of the perfect reply."
+  expect tab.texts(css(".single p"))[1] == "Went home and dusted the piano."
+}
+
+test "the night waits for an answer, and goes on if it's no" {
+  tab = start_night()
+  tab.click("Call it a night")
+  wait(1m)
+  tab.click("Keep playing")
+  expect time(tab) == "8:00 pm"
+  wait(3s)
+  expect time(tab) == "8:01 pm"
+}
+
+test "a second night starts afresh, even from the middle of a blend, but keeps what was learned" {
+  tab = start_night()
+  bring_in(tab, "Neon Telephone", 1200, length: "4 phrases")
+  wait(12s)
+  call_it_a_night(tab)
+  expect tab.texts(css(".couple h3")) == ["Mo & Geoff"]
+  tab.click("Play the night again")
+  expect time(tab) == "8:00 pm" and dancers(tab).is_empty() and tab.count(css(".bubble")) == 0
+  expect tab.texts(css(".tempo")) == ["118.0"]
+  expect tab.texts(css(".signature")) == ["Mo", "Priya", "Kit"]
+  expect tab.count(css(".memory")) == 6
+  wait(4s)
+  expect dancers(tab).size == 3
+}

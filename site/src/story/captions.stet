@@ -1,0 +1,68 @@
+// The words under the photographs at the end of the night.
+import ../rules/guests { Guest, Tie }
+import ../rules/talk { Talk, standing }
+
+pub fn couple_caption(talk: Talk) -> Text {
+  is_laughing = talk.tone() == :laughter
+  if talk.tie() is some(tie) { return reunion(tie, is_laughing) }
+  new_friends(is_laughing, (Int(talk.first.guest) + Int(talk.second.guest)) % 3)
+}
+
+table reunion(tie: Tie, is_laughing: Bool) -> Str {
+  :parents     | true  => "Shared a taxi, purely to save money. It was seen going round the park twice."
+  :parents     | false => "Walked the dog home together. The dog has been relieved of its duties."
+  :friends     | true  => "Left by the fire exit, with the bouquet. Nobody saw her catch it."
+  :friends     | false => "She gave the sweater back at last. They both went home in it."
+  :sisters     | true  => "Went off to see what else Mom kept in the piano."
+  :sisters     | false => "At one in the morning the neighbors heard a duet, with both halves."
+  :pen_pals    | true  => "Left arguing about who lost the castle. They’re rebuilding on Tuesday."
+  :pen_pals    | false => "Missed the last bus on purpose, and said good night in person."
+  :bakers      | true  => "Took the top tier away for further criticism."
+  :bakers      | false => "Went straight to the bakery. The apron still fits."
+  :bandmates   | true  => "Drove off with the sunroof open and a cape streaming out of it."
+  :bandmates   | false => "Sat in the van till dawn, and wrote the second verse."
+  :sweethearts | true  => "Gone to the seaside. They have agreed on a pier, in writing."
+  :sweethearts | false => "Left arm in arm, sixty-six years late. It was the left sock."
+}
+
+table new_friends(is_laughing: Bool, variant: Int) -> Str {
+  true  | 0 => "Nobody saw this friendship coming. They took the centerpiece with them."
+  true  | 1 => "Went looking for fries, with their pockets full of little quiches."
+  true  | _ => "Left still practicing the thing with the elbows."
+  false | 0 => "Shared a ride, and sat talking outside with the meter running."
+  false | 1 => "Took the long way to the station, to hear the rest of the story."
+  false | _ => "Left under one umbrella. They’re having lunch on Sunday."
+}
+
+pub fn single_caption(guest: Guest, talks: [Talk]) -> Text {
+  tie = guest.tie()
+  other = if guest == tie.first { tie.second } else { tie.first }
+  if standing(tie, talks) == :unspoken { return alone(guest) }
+  "Quarreled with {other.called}, and has since thought of the perfect reply."
+}
+
+table alone(guest: Guest) -> Str {
+  :mo      => "Took the flowers home, and told the dog to tell him he looked well."
+  :geoff   => "Stacked chairs until he was asked to stop."
+  :priya   => "Went home carrying her shoes, and slept in the sweater."
+  :tom     => "Typed a message, deleted it, and missed his stop."
+  :bev     => "Sang all the way home, leaving gaps for the harmony."
+  :carol   => "Went home and dusted the piano."
+  :juno    => "Logged on at one, just to see who was there."
+  :kit     => "Nearly said hello to somebody. Twice."
+  :winston => "Left early. The ovens go on at four."
+  :dez     => "Drove past the bakery, slowly, with the lights off."
+  :ray     => "Walked home rather than accept a ride in that van."
+  :lenny   => "Drove home with seven empty seats."
+  :walt    => "Thought that one of the ladies looked familiar."
+  :odette  => "Waited by the door a little longer than she needed to."
+}
+
+// What the newlyweds write to the DJ, by how many pairs made up.
+pub table thanks(mended: Int) -> Str {
+  0     => "Lovely music. Everyone went home exactly as they came."
+  1..=2 => "We saw who was talking by the window. That alone was worth the cake."
+  3..=4 => "Half the family is speaking again. We may have to get a bigger table."
+  5..=6 => "We don’t know what you did, but the holidays are going to be very crowded."
+  else  => "Every last one of them. We only asked for a bit of disco."
+}
