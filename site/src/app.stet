@@ -1,5 +1,7 @@
 import widgets/dialog
+import widgets/shortcuts
 import ./game
+import ./keys
 import ./speakers { Speakers, WebAudio }
 import ./views/album { Album }
 import ./views/booth { Booth }
@@ -8,12 +10,23 @@ import ./views/hall { Hall }
 import ./views/napkins { Napkins }
 import ./views/notes { Notes }
 import ./views/top_bar { TopBar }
+import ./views/welcome { Welcome }
 
 with Speakers = WebAudio {}
 
 view Page() {
-  if game.phase == :over { <Album/> } else { <Wedding/> }
-  <dialog.ConfirmDialog/>
+  var listener = shortcuts.Listener()
+
+  <div
+    on.keydown={
+      if game.phase == :over { return }
+      if @listener.press(event, keys.commands) is some(shortcut) { keys.run(shortcut) }
+    }
+  >
+    if game.phase == :over { <Album/> } else { <Wedding/> }
+    if game.shows_help { <Welcome/> }
+    <dialog.ConfirmDialog/>
+  </div>
 }
 
 view Wedding() {

@@ -39,3 +39,34 @@ test "leaving the tab pauses the night" {
   tab.show()
   expect time(tab) == "8:00 pm" and tab.is_visible("Play")
 }
+
+test "the note can be put away without starting, and reading it again pauses the night" {
+  tab = open_tab("/")
+  tab.press("escape")
+  wait(5s)
+  expect not tab.is_visible("Start the night") and time(tab) == "8:00 pm"
+  tab.click("Play")
+  tab.click("Show the instructions")
+  tab.press("p")
+  wait(1m)
+  tab.click("Back to the floor")
+  wait(3s)
+  expect time(tab) == "8:01 pm"
+}
+
+test "the booth can be worked from the keyboard" {
+  tab = start_night()
+  for key in ["b", "h", "]"] { tab.press(key) }
+  expect tab.texts(css(".tempo")) == ["118.0"] and tab.is_disabled("Bring it in")
+  tab.press_in("Cue Neon Telephone", "enter")
+  tab.focus("Speed of the next record")
+  for key in ["]", "]", "]", "[", "l", "m", "p"] { tab.press(key) }
+  expect tab.texts(css(".tempo")) == ["118.0", "114.2"]
+  expect tab.attribute("Mute", "aria-pressed") == "true" and tab.is_visible("Play")
+  tab.press("b")
+  tab.press("l")
+  wait(3s)
+  expect tab.is_visible("Phrase 1 of 3")
+  tab.press("?")
+  expect tab.is_visible("Back to the floor")
+}

@@ -8,6 +8,7 @@ import ./story/notebook { Notebook }
 pub type Phase = arriving | playing | paused | over
 
 pub var phase = Phase.arriving
+pub var shows_help = true
 pub var night = Night()
 pub var notebook = Notebook()
 
@@ -32,6 +33,13 @@ pub fn pause() {
   @phase = :paused
   Speakers.hush()
 }
+
+pub fn open_help() {
+  pause()
+  @shows_help = true
+}
+
+pub fn close_help() { @shows_help = false }
 
 pub fn end_night() {
   @phase = :over

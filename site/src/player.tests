@@ -14,7 +14,7 @@ pub SilentSpeakers is Speakers {
 
 pub fn start_night() -> BrowserTab {
   tab = open_tab("/")
-  tab.click("Play")
+  tab.click("Start the night")
   tab
 }
 

@@ -47,6 +47,9 @@ pub view TopBar() {
         <Icon name={if game.is_muted { icons.volume_x } else { icons.volume_2 }}/>
       </button>
     }
+    <button class="small icon" aria-label="Show the instructions" on.click={game.open_help()}>
+      <Icon name={icons.circle_help}/>
+    </button>
     if game.phase == :playing {
       <button class="small" on.click={game.pause()}><Icon name={icons.pause}/>"Pause"</button>
     } else {
