@@ -26,7 +26,7 @@ test "the clock keeps the record's time, and stops for a pause" {
   expect time(tab) == "8:29 pm"
   tab.click("Pause")
   wait(1m)
-  expect time(tab) == "8:29 pm"
+  expect time(tab) == "8:29 pm" and tab.count(css(".paused")) == 1
   tab.click("Play")
   wait(2s)
   expect time(tab) == "8:30 pm"

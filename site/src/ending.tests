@@ -41,7 +41,7 @@ test "the account tells of a reunion, a new friendship and a quarrel" {
   expect tab.texts(css(".couple p"))[0]
     == "Shared a taxi, purely to save money. It was seen going round the park twice."
   expect tab.texts(css(".couple small"))[0]
-    == "8:05 pm, between Neon Telephone and Mirrorball Heart"
+    == "Talked at 8:05 pm, between Neon Telephone and Mirrorball Heart"
   expect tab.texts(css(".single h3"))
     == ["Priya", "Carol", "Juno", "Kit", "Winston", "Dez", "Ray", "Lenny", "Walt", "Odette"]
   expect tab.texts(css(".single p"))[6]

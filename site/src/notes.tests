@@ -42,6 +42,7 @@ test "the list says who has made up and who has quarreled" {
   expect tab.is_visible(role(:tab, "Who should talk (1 of 7)"))
   expect tab.texts(css("[data-tie=parents] .standing")) == ["Talked at last."]
   expect tab.texts(css("[data-tie=bandmates] .standing")) == ["One more try."]
+  expect tab.attribute(css(".pair:last-child"), "data-tie") == "parents"
   expect tab.texts(css("[data-tie=sisters] .standing")).is_empty()
 }
 

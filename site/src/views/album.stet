@@ -12,7 +12,7 @@ import ./top_bar { time_at }
 
 pub view Album() {
   talks = game.night.talks
-  couples = leaving.couples(talks)
+  couples = leaving.couples(talks).sorted_by(talk => talk.start)
   singles = leaving.singles(couples)
   mended = mended_count(talks)
 
@@ -60,7 +60,7 @@ view Couple(talk: Talk) {
     <figcaption>
       <h3>"{first.guest.called} & {second.guest.called}"</h3>
       <p>{captions.couple_caption(talk)}</p>
-      <small>"{time_at(talk.start)}, {records_of(talk)}"</small>
+      <small>"Talked at {time_at(talk.start)}, {records_of(talk)}"</small>
     </figcaption>
   </figure>
 }

@@ -12,7 +12,10 @@
 .lengths button { padding-inline: 0; font-size: 0.78rem; white-space: nowrap; }
 .lengths [aria-pressed=true] { background: var(--gold); color: var(--ink); }
 
-svg { grid-column: 1 / -1; width: 100%; height: 3.2rem; border-radius: 6px; background: #3a1526; }
+.chart { grid-column: 1 / -1; display: grid; grid-template-columns: auto minmax(0, 1fr); gap: 0.4rem; }
+.scale { display: grid; align-content: space-between; font-size: 0.65rem; line-height: 1.3; color: var(--dim); text-align: right; }
+
+svg { width: 100%; height: 3.2rem; border-radius: 6px; background: #3a1526; }
 svg path { vector-effect: non-scaling-stroke; }
 .in-step { fill: #17382f; }
 .done { fill: #ffffff24; }
@@ -24,3 +27,4 @@ svg path { vector-effect: non-scaling-stroke; }
 .good { color: #7ff0b8; }
 .bad { color: #ffa3ac; }
 .go { min-width: 7.6rem; }
+.go.busy { opacity: 1; background: var(--muted); color: var(--gold); }

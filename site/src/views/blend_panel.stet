@@ -21,7 +21,12 @@ pub view BlendPanel() {
         </button>
       }
     </div>
-    <DriftChart/>
+    <div class="chart">
+      <div class="scale" aria-hidden="true">
+        <span>"ahead"</span><span>"in step"</span><span>"behind"</span>
+      </div>
+      <DriftChart/>
+    </div>
     <p
       class="advice"
       class.bad={@outlook is :clash(_, _, _) | :out_of_reach}
@@ -29,7 +34,12 @@ pub view BlendPanel() {
     >
       {wording(@outlook)}
     </p>
-    <button class="primary go" disabled={not game.can_blend} on.click={game.start_blend()}>
+    <button
+      class="primary go"
+      class.busy={@blend is not none}
+      disabled={not game.can_blend}
+      on.click={game.start_blend()}
+    >
       if @blend is some(blend) { {progress(blend)} } else { "Bring it in" }
     </button>
   </div>

@@ -16,8 +16,11 @@ table standing_label(state: Standing) -> Str? {
 }
 
 pub view GuestList() {
+  // Those who can still be helped come first.
+  live ties = Tie.all.sorted_by(tie => not standing(tie, game.night.finished_talks()).is_open())
+
   <ul>
-    for tie in Tie.all { <Pair tie={tie}/> }
+    for tie in @ties { <Pair tie={tie}/> }
   </ul>
 }
 

@@ -11,7 +11,9 @@
 svg { display: block; width: 100%; overflow: visible; }
 text { text-anchor: middle; }
 
-.chair { fill: #4d2c47; stroke: #a67c45; stroke-width: 2.5; }
+.paused { position: absolute; top: 45%; left: 50%; width: max-content; max-width: 90%; margin: 0; padding: 0.15rem 0.9rem; translate: -50% 0; border-radius: 1rem; background: #170c1de6; color: var(--gold); font-size: 0.82rem; }
+
+.chair { fill: #7d2f5a; stroke: #a67c45; stroke-width: 2.5; }
 .tablecloth { fill: #cdb9d2; }
 .table-top { stroke: #f3e8f2; stroke-width: 5; }
 .place-card { font-size: 12.5px; font-weight: 600; fill: var(--ink); }

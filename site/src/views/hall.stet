@@ -36,6 +36,9 @@ pub view Hall() {
         for tie in Tie.all { <Courage tie={tie}/> }
       </svg>
       <Bubbles/>
+      if game.phase == :paused {
+        <p class="paused" role="status">"Paused. Take your time choosing the next record."</p>
+      }
     </div>
   </section>
 }

@@ -5,13 +5,18 @@
 
 .sign { font: italic 22px var(--font-heading); text-anchor: middle; fill: #ffc9df; }
 
+.glint { fill: #fff; }
+
 .tile {
   stroke: #1d1024;
   stroke-width: 2;
-  fill-opacity: 0.14;
+  fill-opacity: 0.2;
   transition: fill 1.5s, fill-opacity var(--beat);
 }
 
 @media (prefers-reduced-motion: no-preference) {
-  .tile.lit { fill-opacity: 0.34; }
+  .tile.lit { fill-opacity: 0.38; }
+  .glint { animation: glint 2s ease-in-out infinite alternate; }
 }
+
+@keyframes glint { to { opacity: 0.1; } }

@@ -9,7 +9,7 @@ pub const window_xs = [480, 235, 725]
 pub view Walls(darkness: F64) {
   <rect x="-1000" y="-600" width="2960" height="790" fill="#3b2147"/>
   <rect x="-1000" y="150" width="2960" height="40" fill="#311a3c"/>
-  <rect x="-1000" y="190" width="2960" height="900" fill="#27152e"/>
+  <rect x="-1000" y="190" width="2960" height="900" fill="#4a2d4c"/>
   <path d="M-1000 150H1960M-1000 190H1960" stroke="#58366a" stroke-width="3"/>
   <defs>
     <linearGradient id="dusk" x2="0" y2="1">
@@ -23,6 +23,7 @@ pub view Walls(darkness: F64) {
   <StringLights/>
   <Newlyweds/>
   <Presents/>
+  for x in [357, 603] { <MirrorBall x={x}/> }
 }
 
 view Arch(x: Int, darkness: F64) {
@@ -55,6 +56,19 @@ view StringLights() {
       <path class="bulbs" d="M0 4Q122 48 245 4"/>
     </g>
   }
+}
+
+view MirrorBall(x: Int) {
+  <g transform="translate({x} 72)">
+    <path d="M0-50V0" stroke="#1d1024" stroke-width="1.5"/>
+    <circle r="15" fill="#cfc3e6"/>
+    <path
+      d="M0-15V15M0-15Q-16 0 0 15Q16 0 0-15M-15 0H15M-13-8H13M-13 8H13"
+      fill="none"
+      stroke="#6f5a92"
+    />
+    <path class="glint" d="M-7-17l2 7l7 2l-7 2l-2 7l-2-7l-7-2l7-2Z"/>
+  </g>
 }
 
 view Newlyweds() {
@@ -94,6 +108,13 @@ fn corner(row: Int, column: Int) -> Text {
 
 // The tiles light up in the colors of the records that can be heard.
 pub view DanceFloor(beat: Int, playing: Literal, incoming: Literal) {
+  <polygon
+    points="{corner(0, 0)} {corner(0, tile_columns)} {corner(tile_rows, tile_columns)} {corner(tile_rows, 0)}"
+    fill="#2d1a36"
+    stroke="#a67c45"
+    stroke-width="8"
+    stroke-linejoin="round"
+  />
   for row in 0..tile_rows {
     for column in 0..tile_columns {
       <polygon

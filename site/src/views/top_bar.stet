@@ -1,7 +1,9 @@
 import icons { Icon }
 import widgets/dialog
 import ../game
+import ../rules/guests { Tie }
 import ../rules/records { bar_beats }
+import ../rules/talk { mended_count }
 import ../speakers
 
 // The night begins at eight, and a bar takes a minute.
@@ -30,6 +32,8 @@ action offer_to_end() {
 }
 
 pub view TopBar() {
+  live is_all_mended = mended_count(game.night.finished_talks()) == Tie.all.size
+
   <header>
     <h1>"They’re Playing Our Song"</h1>
     <p role="timer">{time_at(game.night.beat())}</p>
@@ -55,6 +59,8 @@ pub view TopBar() {
     } else {
       <button class="small primary" on.click={game.play()}><Icon name={icons.play}/>"Play"</button>
     }
-    <button class="small" on.click={offer_to_end()}>"Call it a night"</button>
+    <button class="small" class.primary={@is_all_mended} on.click={offer_to_end()}>
+      "Call it a night"
+    </button>
   </header>
 }
