@@ -4,7 +4,7 @@
     "top top" auto
     "hall side" minmax(17rem, 1fr)
     "booth side" auto
-    "crate crate" auto / minmax(0, 1fr) clamp(17rem, 26vw, 25rem);
+    "crate crate" auto / minmax(0, 1fr) clamp(20.5rem, 26vw, 25rem);
   gap: 0.5rem;
   height: 100dvh;
   min-height: 41rem;
@@ -14,3 +14,13 @@
 }
 
 aside { grid-area: side; display: grid; grid-template-rows: minmax(0, 2fr) minmax(0, 3fr); gap: 0.5rem; contain: size; }
+
+@media (width < 64rem) {
+  .night {
+    grid-template: "top" "hall" "requests" "crate" "booth" "notes" / minmax(0, 1fr);
+    height: auto;
+    padding-inline: 0.5rem;
+  }
+
+  aside { display: contents; }
+}

@@ -30,7 +30,7 @@ view Page() {
 }
 
 view Wedding() {
-  <main class="night">
+  <main class="night" on.mount={Window.scroll("html", 0, 0)}>
     <TopBar/>
     <Hall/>
     <Booth/>

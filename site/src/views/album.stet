@@ -16,7 +16,7 @@ pub view Album() {
   singles = leaving.singles(couples)
   mended = mended_count(talks)
 
-  <main class="album">
+  <main class="album" on.mount={Window.scroll("html", 0, 0)}>
     <header>
       <p class="score">"{time_at(game.night.beat())} · {mended} of {Tie.all.size} pairs made up"</p>
       <h1 tabindex="-1" autofocus>"Who left with whom"</h1>

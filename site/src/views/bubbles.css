@@ -32,3 +32,10 @@ b { display: block; font-size: 0.82em; color: #7a4468; }
 }
 
 @keyframes speak { from { opacity: 0; scale: 0.9; } }
+
+@media (width < 44rem) {
+  .bubbles { position: absolute; inset: -3.2rem 0.4rem auto; display: grid; gap: 0.35rem; }
+  .bubble { position: static; width: auto; padding-block: 0.2em; translate: none; font-size: 0.75rem; }
+  .bubble::after { content: none; }
+  b { display: inline; }
+}

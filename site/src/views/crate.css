@@ -57,3 +57,20 @@
 .face { display: grid; width: var(--portrait); height: var(--portrait); }
 .face :global(svg) { width: 100%; height: 100%; box-shadow: 0 0 0 1px var(--mood); }
 .unknown { scale: 0.6; border: 1.5px solid #8a6a5c; border-radius: 50%; }
+
+@media (width < 79rem) {
+  .slot strong { white-space: normal; }
+  .crate { grid-template-columns: repeat(12, minmax(0, 1fr)); }
+  .slot { --cover: min(4.6vw, 4.6rem); font-size: 0.66rem; }
+}
+
+/* Where twelve won't fit across, the crate has more rows. */
+@media (width < 64rem) {
+  .crate { grid-template-columns: repeat(6, minmax(6.2rem, 1fr)); }
+  .slot { --cover: 3.6rem; }
+}
+
+@media (width < 41rem) {
+  .crate { grid-template-columns: repeat(4, minmax(0, 1fr)); }
+  .slot { --cover: 3.1rem; }
+}

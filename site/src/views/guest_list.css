@@ -16,3 +16,7 @@ ul { margin: 0; padding: 0; list-style: none; }
 .memory :global(.sleeve) { width: 100%; height: 100%; border-radius: 2px; }
 .memory :global(.portrait) { --portrait: 0.85rem; position: absolute; right: -0.45rem; bottom: -0.2rem; box-shadow: 0 0 0 1.5px var(--mood); }
 .unknown { border: 1px dashed #6b5476; border-radius: 2px; font-size: 0.7rem; color: var(--dim); }
+
+@media (width < 24rem) {
+  .pair { padding-inline: 0.5rem; }
+}

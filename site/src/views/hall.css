@@ -45,3 +45,19 @@ text { text-anchor: middle; }
 
 @keyframes hop { 45% { translate: 0 var(--hop); } }
 @keyframes hop-again { 45% { translate: 0 var(--hop); } }
+
+/* On a narrow screen the wall is taller, to make room for what's being said. */
+@media (width < 64rem) {
+  .hall { height: calc((100vw - 1rem) * 460 / 960 + var(--headroom, 0rem)); place-items: end center; }
+}
+
+@media (width < 44rem) {
+  .hall { --headroom: 3.5rem; }
+  .place-card { font-size: 15px; }
+  .name-tag { font-size: 19px; }
+  .name-tag tspan { display: none; }
+}
+
+@media (width < 44rem) and (height > 40rem) {
+  .hall { position: sticky; top: 0; z-index: 1; }
+}

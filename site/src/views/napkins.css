@@ -32,3 +32,9 @@ q { quotes: none; }
 }
 
 @keyframes arrive { from { opacity: 0; translate: 60% 0; rotate: 8deg; } }
+
+/* The pile has a fixed height, so that a new request never moves the controls below it. */
+@media (width < 64rem) {
+  .requests { grid-area: requests; height: 7.6rem; }
+  ul { grid-auto-flow: column; grid-auto-columns: 17.5rem; overflow: auto hidden; }
+}

@@ -2,3 +2,7 @@
 .notes :global([role=tablist]) { flex: none; margin: 0; padding-inline: 0.75rem; }
 .notes :global([role=tab]) { font: 600 0.95rem var(--font-heading); }
 .notes :global([role=tabpanel]) { margin: 0; padding: 0; overflow: hidden auto; scrollbar-width: thin; }
+
+@media (width < 64rem) {
+  .notes { grid-area: notes; }
+}

@@ -113,6 +113,7 @@ pub view DanceFloor(beat: Int, playing: Literal, incoming: Literal) {
     fill="#2d1a36"
     stroke="#a67c45"
     stroke-width="8"
+    paint-order="stroke"
     stroke-linejoin="round"
   />
   for row in 0..tile_rows {

@@ -31,3 +31,14 @@ h2 { margin: 0; font: 600 1.05rem/1.2 var(--font-heading); }
 }
 
 @keyframes turn { to { rotate: 1turn; } }
+
+@media (width < 34rem) {
+  .turntable { grid-template-columns: minmax(0, 1fr); padding-inline: 0.5rem; }
+  .turntable > svg { display: none; }
+  .speed p { font-size: 0; }
+}
+
+@media (64rem <= width < 76rem) {
+  .turntable { grid-template-columns: 2.6rem minmax(0, 1fr); padding-inline: 0.5rem; }
+  .speed p { font-size: 0; }
+}
