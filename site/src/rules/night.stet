@@ -64,7 +64,19 @@ pub fn Night.dancers(self) -> List<Guest> {
   Guest.all.filter(guest => @stance(guest) is :dancing(_))
 }
 
-pub fn Night.talks_now(self) -> List<Talk> { @talks.filter(talk => talk.is_on_at(@beat())) }
+pub fn Night.talks_now(self) -> List<Talk> {
+  // Nobody is ever wanted at two windows at once.
+  claim every talk in result {
+    every other in result {
+      talk == other
+        or (talk.first.guest != other.first.guest
+          and talk.first.guest != other.second.guest
+          and talk.second.guest != other.second.guest)
+    }
+  }
+
+  @talks.filter(talk => talk.is_on_at(@beat()))
+}
 
 pub fn Night.finished_talks(self) -> List<Talk> {
   @talks.filter(talk => not talk.is_on_at(@beat()))
@@ -102,6 +114,16 @@ pub fn Night.apply(edit self, move: Move) {
 // Moves on to the next beat. At most one conversation begins on it.
 pub fn Night.advance(edit self) {
   claim @floors == old @floors + [old @dancers()]
+
+  // A conversation begins only during a blend, and is about records that can be heard just then.
+  spec before = (old @talks).size
+  claim before <= @talks.size <= before + 1 and @talks[..before] == old @talks
+  claim every talk in @talks[before..] {
+    talk.start == @beat()
+      and @mixer.is_blending()
+      and @mixer.is_audible(talk.first.record)
+      and @mixer.is_audible(talk.second.record)
+  }
 
   @play_beat()
   for (one, other) in matchmaker.pairs(self) {
