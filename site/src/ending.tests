@@ -73,3 +73,34 @@ test "a second night starts afresh, even from the middle of a blend, but keeps w
   wait(4s)
   expect dancers(tab).size == 3
 }
+
+test "the night can be won from the booth" {
+  set_time_limit(2m)
+
+  tab = start_night()
+  for (title, tempo, length) in [
+    ("Neon Telephone", 1160, "2 phrases"),
+    ("Run with Foxes", 1120, "2 phrases"),
+    ("Mirrorball Heart", 1140, "Quick cut"),
+    ("Cherry Cola", 1200, "3 phrases"),
+    ("Umbrella Weather", 1120, "2 phrases"),
+    ("Whistle Me Home", 1000, "Quick cut"),
+    ("Sunday Ferry", 950, "2 phrases"),
+  ] {
+    expect tab.count(css("header .primary")) == 0
+    bring_in(tab, title, tempo, length: length)
+    finish_blend(tab)
+    wait(15s)
+  }
+
+  wait(10s)
+  expect tab.texts(css("header .primary")) == ["Call it a night"]
+  call_it_a_night(tab)
+  expect tab.has_text(css(".score"), "7 of 7 pairs made up")
+  expect tab.has_text(css(".thanks"), "Every last one of them.")
+  expect tab.texts(css(".couple h3")) == [
+    "Mo & Geoff", "Priya & Tom", "Juno & Kit", "Bev & Carol", "Winston & Dez", "Ray & Lenny",
+    "Walt & Odette",
+  ]
+  expect tab.count(css(".single")) == 0
+}
