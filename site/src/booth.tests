@@ -63,6 +63,10 @@ test "a blend puts two years on one floor, and then hands over" {
   expect tab.is_disabled("Quick cut")
   wait(6s)
   expect tab.is_visible("Phrase 1 of 2")
+
+  // Seven beats of the blend are done, and each is 10 units across the chart.
+  expect tab.attribute(css(".done"), "width") == "70" and tab.count(css(".beat")) == 25
+  expect tab.attribute(css(".beat:last-child"), "d") == "M315 24h0.01"
   expect dancers(tab) == ["Mo ’84", "Geoff ’78", "Tom ’84", "Bev ’78", "Juno ’78", "Lenny ’84"]
   finish_blend(tab)
   expect tab.texts(css(".turntable h2")) == ["Neon Telephone", "Nothing yet"]

@@ -103,4 +103,7 @@ test "the night can be won from the booth" {
     "Walt & Odette",
   ]
   expect tab.count(css(".single")) == 0
+
+  // Four of the pairs laughed, and the other three had a heart-to-heart.
+  expect tab.count(css(".couple .grin")) == 8 and tab.count(css(".couple .blush")) == 6
 }

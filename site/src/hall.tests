@@ -1,0 +1,43 @@
+import test_tabs { BrowserTab, css, wait }
+import ./player { SilentSpeakers, bring_in, start_night }
+import ./speakers { Speakers }
+
+with test_tabs, Speakers = SilentSpeakers {}
+
+fn stands_at(tab: BrowserTab, guest: Str, x: Int, y: Int) -> Bool {
+  (tab.attribute(css("[data-guest={guest}]"), "style") else "").contains("{x}px {y}px")
+}
+
+test "a guest listens from their seat, and then crosses to the floor" {
+  tab = start_night()
+  wait(2s)
+  expect tab.count(css("[data-guest=geoff].listening")) == 1 and stands_at(tab, "geoff", 820, 284)
+  wait(2s)
+  expect stands_at(tab, "geoff", 513, 302) and stands_at(tab, "mo", 140, 284)
+}
+
+test "talkers stand at their own window, each in the mood of their own memory" {
+  set_time_limit(2m)
+
+  tab = start_night()
+  tab.set_frame_rate(1)
+  bring_in(tab, "Cherry Cola", 1200, length: "Quick cut")
+  wait(16s)
+  bring_in(tab, "Umbrella Weather", 1120)
+  wait(15s)
+  expect stands_at(tab, "bev", 456, 204) and stands_at(tab, "carol", 504, 204)
+  expect stands_at(tab, "winston", 211, 204) and stands_at(tab, "dez", 259, 204)
+  expect tab.count(css("[data-guest=bev].wistful, [data-guest=carol].tender")) == 2
+}
+
+test "the floor takes a record's color only once it can be heard" {
+  tab = start_night()
+  disco = css(`.tile[fill="#c9a2ff"]`)
+  synth_pop = css(`.tile[fill="#ff7ad9"]`)
+  tab.click("Cue Neon Telephone")
+  wait(1s)
+  expect (tab.count(disco), tab.count(synth_pop)) == (32, 0)
+  bring_in(tab, "Neon Telephone", 1200)
+  wait(3s)
+  expect (tab.count(disco), tab.count(synth_pop)) == (16, 16)
+}
