@@ -1,5 +1,6 @@
 import widgets/dialog
 import widgets/shortcuts
+import widgets/tooltips
 import ./game
 import ./keys
 import ./speakers { Speakers, WebAudio }
@@ -26,6 +27,7 @@ view Page() {
     if game.phase == :over { <Album/> } else { <Wedding/> }
     if game.shows_help { <Welcome/> }
     <dialog.ConfirmDialog/>
+    <tooltips.Tooltips/>
   </div>
 }
 

@@ -27,9 +27,9 @@ test "a memory is noted only once its record has been heard" {
   expect tab.is_visible(role(:img, "Mirrorball Heart makes Geoff giddy"))
   bring_in(tab, "Umbrella Weather", 1100)
   wait(3s)
-  expect tab.count(css(".memory")) == 6 and tab.count(css(".face[title]")) == 6
+  expect tab.count(css(".memory")) == 6 and tab.count(css(".face[data-tip]")) == 6
   expect tab.is_visible(role(:img, "Umbrella Weather makes Dez wistful"))
-  expect tab.count(css(`[aria-label="Cue Umbrella Weather"] [title="Carol: tender"]`)) == 1
+  expect tab.count(css(`[aria-label="Cue Umbrella Weather"] [data-tip="Carol: tender"]`)) == 1
 }
 
 test "the list says who has made up and who has quarreled" {

@@ -15,7 +15,8 @@ pub view Booth() {
         <button
           class="small icon"
           aria-label="Listen in the headphones"
-          title="Listen in the headphones. The guests can’t hear it."
+          data-tip="Listen in the headphones. The guests can’t hear it."
+          data-tip-keys="H"
           aria-pressed={game.wears_headphones}
           disabled={not game.can_blend}
           on.click={game.toggle_headphones()}

@@ -43,7 +43,7 @@ view Faces(record: Record) {
     for guest in Guest.all {
       mood = mood_of(guest, record) else continue
       if game.notebook.knows(guest, record) {
-        <span class="face" title="{guest.called}: {mood.name}" style.--mood={mood_color(mood)}>
+        <span class="face" data-tip="{guest.called}: {mood.name}" style.--mood={mood_color(mood)}>
           <Portrait guest={guest} mood={mood}/>
         </span>
       } else {

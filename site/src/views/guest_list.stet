@@ -41,7 +41,7 @@ view Pair(tie: Tie) {
 view History(guest: Guest) {
   <div class="history">
     <Portrait guest={guest}/>
-    <strong title={guest.role}>
+    <strong data-tip="{guest.called} is {guest.role}">
       {guest.called}
       if guest.nerve == :shy { " " <small>"shy"</small> }
     </strong>
@@ -54,7 +54,7 @@ view History(guest: Guest) {
             class="memory"
             role="img"
             aria-label={meaning}
-            title={meaning}
+            data-tip={meaning}
             style.--mood={mood_color(mood)}
           >
             <Sleeve record={record}/>
