@@ -1,6 +1,7 @@
 // A conversation between two guests, and the tone that their memories give it.
 import ./guests { Guest, Mood, Tie, mood_of, tie_between }
 import ./records { Record }
+import ./terms { is_between, is_small_talk }
 
 pub const talk_beats = 32
 
@@ -42,7 +43,12 @@ pub fn Talk.tone(self) -> Tone { tone_of(@first.mood(), @second.mood()) }
 
 pub fn Talk.is_warm(self) -> Bool { @tone() != :quarrel }
 
-pub fn Talk.tie(self) -> Tie? { tie_between(@first.guest, @second.guest) }
+pub fn Talk.tie(self) -> Tie? {
+  claim every tie: Tie { (result == tie) == is_between(tie, self) }
+  claim (result is none) == is_small_talk(self)
+
+  tie_between(@first.guest, @second.guest)
+}
 
 // How things stand between two guests who have unfinished business. They get two tries.
 pub type Standing = unspoken | quarreled | broken | mended
