@@ -1,5 +1,6 @@
 // The two turntables. Time moves here one beat of the playing record at a time.
 import ./records { Record, bar_beats }
+import ./terms { beats_blended, can_be_heard }
 
 // A tempo is in tenths of a beat a minute. A turntable can run up to 10% slow or fast.
 pub fn slowest(record: Record) -> Int { record.bpm * 9 }
@@ -7,6 +8,7 @@ pub fn fastest(record: Record) -> Int { record.bpm * 11 }
 
 pub type Deck { pub readonly record: Record, pub readonly tempo: Int }
   claim slowest(@record) <= @tempo <= fastest(@record)
+  claim (@tempo - 10 * @record.bpm).abs() <= @record.bpm
 
 pub fn Deck.new(record: Record) -> Deck { Deck { record, tempo: record.bpm * 10 } }
 
@@ -57,7 +59,7 @@ pub const full_level = 4
 // How far up a record's fader is. A fader takes a bar to open or to close.
 pub fn Mixer.level(self, record: Record) -> Int {
   claim 0 <= result <= full_level
-  claim (result > 0) == (record == @playing.record or @incoming() == record)
+  claim (result > 0) == can_be_heard(record, self)
 
   if @blend is some(blend) and blend.elapsed >= 0 {
     if record == @playing.record { return min(blend.length.beats - blend.elapsed, full_level) }
@@ -67,7 +69,11 @@ pub fn Mixer.level(self, record: Record) -> Int {
   if record == @playing.record { full_level } else { 0 }
 }
 
-pub fn Mixer.is_audible(self, record: Record) -> Bool { @level(record) > 0 }
+pub fn Mixer.is_audible(self, record: Record) -> Bool {
+  claim result == can_be_heard(record, self)
+
+  @level(record) > 0
+}
 
 pub type Move = cue(Record) | set_playing_tempo(Int) | set_cued_tempo(Int) | start_blend(Length)
 
@@ -75,6 +81,8 @@ pub type Move = cue(Record) | set_playing_tempo(Int) | set_cued_tempo(Int) | sta
 pub fn Mixer.apply(edit self, move: Move) {
   // What the room can hear changes only on a beat.
   claim @playing.record == old @playing.record and @incoming() == old @incoming()
+  claim every record: Record { can_be_heard(record, self) == can_be_heard(record, old self) }
+  claim max(beats_blended(self), -1) == max(beats_blended(old self), -1)
 
   match move {
     :cue(record) => {
@@ -90,6 +98,21 @@ pub fn Mixer.apply(edit self, move: Move) {
 }
 
 pub fn Mixer.advance(edit self) {
+  // A blend moves on one beat, between the same two records, until the new one is left alone.
+  claim if (old self).blend is some(was) {
+    if was.elapsed + 1 < was.length.beats {
+      @blend is some(now)
+        and now.length == was.length
+        and now.elapsed == was.elapsed + 1
+        and @playing == old @playing
+        and @cued == old @cued
+    } else {
+      @blend is none and @cued is none and old @cued == @playing
+    }
+  } else {
+    @blend is none and @playing == old @playing and @cued == old @cued
+  }
+
   @played += 1
   blend = @blend else return
   next = @cued else return

@@ -5,6 +5,7 @@ import ./mixer { Mixer, Move }
 import ./records { Record, phrase_beats }
 import ./stance { Stance, respond }
 import ./talk { Speaker, Talk, nook_count, talk_beats }
+import ./terms { can_be_heard, is_in_history, responds_to }
 
 // The night runs from eight until midnight, and each bar of music is a minute of it.
 pub const night_beats = 960
@@ -24,8 +25,10 @@ pub type Night {
 
   // Guests respond only to tunes that are audible and that figure in their own histories.
   claim every guest: Guest {
-    if @stances[Int(guest)].record() is some(record) {
-      @mixer.is_audible(record) and guest.remembers(record)
+    every record: Record {
+      if responds_to(record, @stances[Int(guest)]) {
+        can_be_heard(record, @mixer) and is_in_history(record, guest)
+      }
     }
   }
 

@@ -2,12 +2,15 @@
 import ./guests { Guest }
 import ./mixer { Mixer }
 import ./records { Record }
+import ./terms { can_be_heard, is_in_history, responds_to, stirs }
 
 // A guest who's listening has recognized a record, and has heard `beats` of it from their seat.
 pub type Stance = idle | listening(record: Record, beats: Int) | dancing(record: Record)
 
 // The record that the guest is responding to.
 pub fn Stance.record(self) -> Record? {
+  claim every record: Record { (result == record) == responds_to(record, self) }
+
   match self {
     :idle => none
     :listening(record, _) | :dancing(record) => record
@@ -22,9 +25,11 @@ fn stirring_record(guest: Guest, mixer: Mixer) -> Record? {
 
 // What a guest does on this beat, given what they were doing on the last.
 pub fn respond(guest: Guest, stance: Stance, mixer: Mixer) -> Stance {
-  claim if result.record() is some(record) { mixer.is_audible(record) and guest.remembers(record) }
+  claim every record: Record { responds_to(record, result) == stirs(record, guest, mixer) }
   claim if result is :idle {
-    every record: Record { not (mixer.is_audible(record) and guest.remembers(record)) }
+    every record: Record {
+      not (can_be_heard(record, mixer) and is_in_history(record, guest))
+    }
   }
 
   // Nobody dances through a clash, and nobody sits down during their tune without one.

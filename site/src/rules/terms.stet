@@ -1,7 +1,41 @@
 // The words that the claims are written in. They're spelled out here from the brief and README.md,
 // and call none of the code's helpers, so that a slip in a helper can't change a claim as well.
 import ./guests { Guest, Mood, Tie, mood_of }
+import ./mixer { Mixer }
+import ./records { Record }
+import ./stance { Stance }
 import ./talk { Talk }
+
+// How many beats of a blend have gone by. It's negative until one has begun.
+pub spec fn beats_blended(mixer: Mixer) -> Int {
+  if mixer.blend is some(blend) { blend.elapsed } else { -1 }
+}
+
+pub spec fn is_coming_in(record: Record, mixer: Mixer) -> Bool {
+  beats_blended(mixer) >= 0 and mixer.cued is some(deck) and deck.record == record
+}
+
+pub spec fn can_be_heard(record: Record, mixer: Mixer) -> Bool {
+  record == mixer.playing.record or is_coming_in(record, mixer)
+}
+
+pub spec fn is_in_history(record: Record, guest: Guest) -> Bool {
+  mood_of(guest, record) is not none
+}
+
+// Someone who knows both records of a blend is stirred by the new one.
+pub spec fn stirs(record: Record, guest: Guest, mixer: Mixer) -> Bool {
+  can_be_heard(record, mixer) and is_in_history(record, guest) and every other: Record {
+    if is_coming_in(other, mixer) and is_in_history(other, guest) { other == record }
+  }
+}
+
+pub spec fn responds_to(record: Record, stance: Stance) -> Bool {
+  match stance {
+    :idle => false
+    :listening(heard, _) | :dancing(heard) => heard == record
+  }
+}
 
 pub spec fn takes_part(guest: Guest, talk: Talk) -> Bool {
   guest == talk.first.guest or guest == talk.second.guest
