@@ -4,8 +4,11 @@ import ./matchmaker
 import ./mixer { Mixer, Move }
 import ./records { Record, phrase_beats }
 import ./stance { Stance, respond }
-import ./talk { Speaker, Talk, nook_count, talk_beats }
-import ./terms { can_be_heard, is_in_history, responds_to }
+import ./talk { Speaker, Talk, nook_count }
+import ./terms {
+  beats_blended, can_be_heard, is_in_history, is_under_way, responds_to, share_a_guest,
+  shared_floor, stirs, takes_part,
+}
 
 // The night runs from eight until midnight, and each bar of music is a minute of it.
 pub const night_beats = 960
@@ -32,22 +35,59 @@ pub type Night {
     }
   }
 
+  // Someone who knows both records of a blend responds to the new one.
+  claim every guest: Guest {
+    every record: Record {
+      if responds_to(record, @stances[Int(guest)]) { stirs(record, guest, @mixer) }
+    }
+  }
+
   // Two people talk only after sharing the floor for a full phrase of music.
   claim every talk in @talks {
     talk.first.guest != talk.second.guest
-      and phrase_beats <= talk.start <= @floors.size
-      and every beat in talk.start - phrase_beats..talk.start {
-        @floors[beat].has(talk.first.guest) and @floors[beat].has(talk.second.guest)
-      }
+      and shared_floor(@floors, talk.first.guest, talk.second.guest, 16, talk.start)
   }
 
   // Each guest is in one conversation at most: one has ended before their next begins.
   claim every later in 0..@talks.size {
     every earlier in 0..later {
-      if @talks[earlier].has(@talks[later].first.guest)
-          or @talks[earlier].has(@talks[later].second.guest) {
-        @talks[earlier].start + talk_beats <= @talks[later].start
+      if share_a_guest(@talks[earlier], @talks[later]) {
+        @talks[earlier].start + 32 <= @talks[later].start
       }
+    }
+  }
+
+  // Someone who's talking is off the floor, and takes no notice of the music.
+  claim every talk in @talks {
+    if is_under_way(talk, @floors.size) {
+      @stances[Int(talk.first.guest)] is :idle and @stances[Int(talk.second.guest)] is :idle
+    }
+  }
+
+  // The past is never rewritten.
+  claim every method {
+    @floors.starts_with(old @floors) and @talks.starts_with(old @talks)
+  }
+
+  // A conversation begins only once a blend has run for a phrase, so the whole of the shared phrase
+  // falls within that blend. Each of the two talks about the record that stirs them just then.
+  claim every method {
+    every talk in @talks[(old @talks).size..] {
+      talk.start == @floors.size
+        and beats_blended(@mixer) >= 16
+        and stirs(talk.first.record, talk.first.guest, @mixer)
+        and stirs(talk.second.record, talk.second.guest, @mixer)
+    }
+  }
+
+  // A blend counts the same beats as the night does, and its two records never change.
+  claim every method {
+    if beats_blended(@mixer) > 0 {
+      beats_blended(old @mixer) >= 0
+        and beats_blended(@mixer) - beats_blended(old @mixer) == @floors.size - (old @floors).size
+        and every record: Record {
+          can_be_heard(record, @mixer) == can_be_heard(record, old @mixer)
+        }
     }
   }
 
@@ -62,12 +102,14 @@ pub fn Night.is_over(self) -> Bool { @beat() >= night_beats }
 pub fn Night.stance(self, guest: Guest) -> Stance { @stances[Int(guest)] }
 
 pub fn Night.dancers(self) -> List<Guest> {
-  claim every guest: Guest { result.has(guest) == (@stance(guest) is :dancing(_)) }
+  claim every guest: Guest { result.has(guest) == (@stances[Int(guest)] is :dancing(_)) }
 
   Guest.all.filter(guest => @stance(guest) is :dancing(_))
 }
 
 pub fn Night.talks_now(self) -> List<Talk> {
+  claim result == @talks.filter(talk => is_under_way(talk, @floors.size))
+
   // Nobody is ever wanted at two windows at once.
   claim every talk in result {
     every other in result {
@@ -82,20 +124,23 @@ pub fn Night.talks_now(self) -> List<Talk> {
 }
 
 pub fn Night.finished_talks(self) -> List<Talk> {
+  claim result == @talks.filter(talk => not is_under_way(talk, @floors.size))
+
   @talks.filter(talk => not talk.is_on_at(@beat()))
 }
 
 pub fn Night.is_talking(self, guest: Guest) -> Bool {
+  claim result == @talks.any(talk => takes_part(guest, talk) and is_under_way(talk, @floors.size))
+
   @talks.any(talk => talk.has(guest) and talk.is_on_at(@beat()))
 }
 
 // How many beats of this blend two guests have danced through together, without a break.
 pub fn Night.shared_beats(self, one: Guest, other: Guest) -> Int {
-  claim 0 <= result <= @beat()
-  claim if result > 0 { @mixer.is_blending() }
-  claim every beat in @beat() - result..@beat() {
-    @floors[beat].has(one) and @floors[beat].has(other)
-  }
+  claim 0 <= result <= max(beats_blended(@mixer), 0)
+  claim shared_floor(@floors, one, other, result, @floors.size)
+  claim result >= beats_blended(@mixer)
+    or not shared_floor(@floors, one, other, result + 1, @floors.size)
 
   limit = min(@mixer.blend?.elapsed else 0, @beat())
   var shared = 0
@@ -118,14 +163,14 @@ pub fn Night.apply(edit self, move: Move) {
 pub fn Night.advance(edit self) {
   claim @floors == old @floors + [old @dancers()]
 
-  // A conversation begins only during a blend, and is about records that can be heard just then.
-  spec before = (old @talks).size
-  claim before <= @talks.size <= before + 1 and @talks[..before] == old @talks
-  claim every talk in @talks[before..] {
-    talk.start == @beat()
-      and @mixer.is_blending()
-      and @mixer.is_audible(talk.first.record)
-      and @mixer.is_audible(talk.second.record)
+  claim @talks.size <= (old @talks).size + 1
+
+  // Everyone who isn't talking responds to the record that stirs them.
+  claim every guest: Guest {
+    @talks.any(talk => takes_part(guest, talk) and is_under_way(talk, @floors.size))
+      or every record: Record {
+        responds_to(record, @stances[Int(guest)]) == stirs(record, guest, @mixer)
+      }
   }
 
   @play_beat()
@@ -136,6 +181,14 @@ pub fn Night.advance(edit self) {
 
 fn Night.play_beat(edit self) {
   claim @floors == old @floors + [old @dancers()]
+
+  claim @talks == old @talks
+  claim every guest: Guest {
+    @talks.any(talk => takes_part(guest, talk) and is_under_way(talk, @floors.size))
+      or every record: Record {
+        responds_to(record, @stances[Int(guest)]) == stirs(record, guest, @mixer)
+      }
+  }
 
   // Someone who's deep in conversation takes no notice of the music.
   is_busy =

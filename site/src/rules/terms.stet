@@ -59,3 +59,18 @@ pub spec fn is_between(tie: Tie, talk: Talk) -> Bool {
 pub spec fn is_small_talk(talk: Talk) -> Bool {
   every tie: Tie { not is_between(tie, talk) }
 }
+
+// A conversation lasts 32 beats.
+pub spec fn is_under_way(talk: Talk, beat: Int) -> Bool { 0 <= beat - talk.start < 32 }
+
+// Whether two guests danced through all of the `count` beats before beat `end`.
+pub spec fn shared_floor(
+  floors: [List<Guest>],
+  one: Guest,
+  other: Guest,
+  count: Int,
+  end: Int,
+) -> Bool {
+  count <= end <= floors.size
+    and every beat in end - count..end { floors[beat].has(one) and floors[beat].has(other) }
+}
