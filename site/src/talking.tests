@@ -35,3 +35,16 @@ test "two conversations at once have a window each" {
   expect tab.attribute(css(".bubble:first-child"), "style")
     != tab.attribute(css(".bubble:last-child"), "style")
 }
+
+test "three conversations at once are all shown, each at its own window" {
+  tab = start_night()
+  bring_in(tab, "Cherry Cola", 1200, length: "Quick cut")
+  wait(16s)
+  bring_in(tab, "Pineapple Motel", 1100)
+  wait(16s)
+  expect tab.texts(css(".bubble b")) == ["Priya, giddy", "Winston, giddy", "Walt, giddy"]
+  expect tab.count(css(".guest.talking")) == 6
+  for (child, x) in [(1, "50"), (2, "24."), (3, "75.")] {
+    expect (tab.attribute(css(".bubble:nth-child({child})"), "style") else "").contains("--x: {x}")
+  }
+}

@@ -3,12 +3,19 @@ import ./guests { Guest, Tie, tie_between }
 import ./night { Night }
 import ./records { phrase_beats }
 import ./talk { standing }
+import ./terms { beats_blended, has_a_try_left }
 
 // People with nothing to settle take longer to get talking.
 const small_talk_wait = 2 * phrase_beats
 
 // Those who have unfinished business come first.
 pub fn pairs(night: Night) -> List<(Guest, Guest)> {
+  claim every tie: Tie {
+    if beats_blended(night.mixer) >= 0 and has_a_try_left(tie, night.talks) {
+      result.has((tie.first, tie.second))
+    }
+  }
+
   if not night.mixer.is_blending() { return [] }
   var wishes =
     Tie.all.filter(tie => standing(tie, night.talks).is_open()).map(tie => (tie.first, tie.second))

@@ -1,13 +1,13 @@
 // The whole night, a beat at a time. The rules of the game are the claims on `Night`.
-import ./guests { Guest }
+import ./guests { Guest, Tie }
 import ./matchmaker
 import ./mixer { Mixer, Move }
 import ./records { Record, phrase_beats }
 import ./stance { Stance, respond }
 import ./talk { Speaker, Talk, nook_count }
 import ./terms {
-  beats_blended, can_be_heard, is_in_history, is_under_way, responds_to, share_a_guest,
-  shared_floor, stirs, takes_part,
+  has_a_try_left, has_free_window, beats_blended, can_be_heard, is_in_history, is_under_way,
+  responds_to, share_a_guest, shared_floor, stirs, takes_part,
 }
 
 // The night runs from eight until midnight, and each bar of music is a minute of it.
@@ -52,6 +52,15 @@ pub type Night {
   claim every later in 0..@talks.size {
     every earlier in 0..later {
       if share_a_guest(@talks[earlier], @talks[later]) {
+        @talks[earlier].start + 32 <= @talks[later].start
+      }
+    }
+  }
+
+  // Each conversation has one of the three windows to itself.
+  claim every later in 0..@talks.size {
+    0 <= @talks[later].nook < 3 and every earlier in 0..later {
+      if @talks[earlier].nook == @talks[later].nook {
         @talks[earlier].start + 32 <= @talks[later].start
       }
     }
@@ -165,6 +174,14 @@ pub fn Night.advance(edit self) {
 
   claim @talks.size <= (old @talks).size + 1
 
+  // A conversation does begin if a pair who have a try left have shared a phrase of the blend, are
+  // both still dancing, and have a window to go to.
+  claim if @talks.size == (old @talks).size {
+    every tie: Tie {
+      not (has_a_try_left(tie, @talks) and @can_talk(tie.first, tie.second))
+    }
+  }
+
   // Everyone who isn't talking responds to the record that stirs them.
   claim every guest: Guest {
     @talks.any(talk => takes_part(guest, talk) and is_under_way(talk, @floors.size))
@@ -174,7 +191,10 @@ pub fn Night.advance(edit self) {
   }
 
   @play_beat()
+  spec played = self
   for (one, other) in matchmaker.pairs(self) {
+    invariant identical(self, played)
+
     if @begin_talk(one, other) { return }
   }
 }
@@ -200,10 +220,28 @@ fn Night.play_beat(edit self) {
   })
 }
 
+spec fn Night.can_talk(self, one: Guest, other: Guest) -> Bool {
+  one != other
+    and @stances[Int(one)] is :dancing(_)
+    and @stances[Int(other)] is :dancing(_)
+    and beats_blended(@mixer) >= 16
+    and shared_floor(@floors, one, other, 16, @floors.size)
+    and has_free_window(@talks, @floors.size)
+}
+
 // Takes two dancers aside to talk, or returns false if the rules don't allow that.
 fn Night.begin_talk(edit self, one: Guest, other: Guest) -> Bool {
   claim @floors == old @floors
-  claim if result { @mixer.is_blending() } else { identical(self, old self) }
+  claim result == (old self).can_talk(one, other)
+  claim if result { @talks.size == (old @talks).size + 1 } else { identical(self, old self) }
+  claim @mixer == old @mixer
+  claim if result {
+    takes_part(one, @talks[@talks.size - 1]) and takes_part(other, @talks[@talks.size - 1])
+  }
+
+  claim every guest: Guest {
+    guest == one or guest == other or @stances[Int(guest)] == (old @stances)[Int(guest)]
+  }
 
   if one == other or @is_talking(one) or @is_talking(other) { return false }
   if @shared_beats(one, other) < phrase_beats { return false }

@@ -71,6 +71,20 @@ test "two phrases together get people from different records making small talk" 
   expect night.talks[0].start == 28 + 32
 }
 
+test "the hall has room for three conversations, and a fourth has to wait for a window" {
+  // All three pairs are on the floor from beat 66, and one conversation begins on each beat.
+  var night = night_of([(:cherry, :cut)])
+  begin_blend(edit night, :pineapple, :four_phrases)
+  run(edit night, 4 + 24)
+  expect night.talks_now().map(talk => (talk.first.guest, talk.start, talk.nook))
+    == [(Guest.priya, 82, 0), (Guest.winston, 83, 1), (Guest.walt, 84, 2)]
+
+  run(edit night, 29)
+  expect night.shared_beats(:bev, :kit) >= 16 and not night.begin_talk(:bev, :kit)
+  run(edit night, 1)
+  expect night.begin_talk(:bev, :kit) and night.talks.last()?.nook == 0
+}
+
 test "everybody's business can be settled in half the night" {
   night = night_of(perfect_set)
   expect Tie.all.all(tie => standing(tie, night.talks) == :mended)

@@ -1,7 +1,7 @@
 // A conversation between two guests, and the tone that their memories give it.
 import ./guests { Guest, Mood, Tie, mood_of, tie_between }
 import ./records { Record }
-import ./terms { is_between, is_small_talk }
+import ./terms { has_a_try_left, is_between, is_quarrel, is_small_talk }
 
 pub const talk_beats = 32
 
@@ -54,6 +54,10 @@ pub fn Talk.tie(self) -> Tie? {
 pub type Standing = unspoken | quarreled | broken | mended
 
 pub fn standing(tie: Tie, talks: [Talk]) -> Standing {
+  claim (result is :unspoken) == not talks.any(talk => is_between(tie, talk))
+  claim (result is :mended) == talks.any(talk => is_between(tie, talk) and not is_quarrel(talk))
+  claim (result is :unspoken | :quarreled) == has_a_try_left(tie, talks)
+
   theirs = talks.filter(talk => talk.tie() == tie)
   if theirs.any(talk => talk.is_warm()) { return :mended }
   match theirs.size {

@@ -74,3 +74,16 @@ pub spec fn shared_floor(
   count <= end <= floors.size
     and every beat in end - count..end { floors[beat].has(one) and floors[beat].has(other) }
 }
+
+// The hall has three windows, and two people need one of them to talk.
+pub spec fn has_free_window(talks: [Talk], beat: Int) -> Bool {
+  any nook in 0..3 {
+    every talk in talks { not (is_under_way(talk, beat) and talk.nook == nook) }
+  }
+}
+
+// A pair get two tries at making up.
+pub spec fn has_a_try_left(tie: Tie, talks: [Talk]) -> Bool {
+  talks.count(talk => is_between(tie, talk)) < 2
+    and every talk in talks { not is_between(tie, talk) or is_quarrel(talk) }
+}
