@@ -1,12 +1,28 @@
 // Who would like to talk to whom. These are only wishes, and `Night` decides which are allowed.
 import ./guests { Guest, Tie, tie_between }
 import ./night { Night }
-import ./records { phrase_beats }
+import ./records { Record, phrase_beats }
 import ./talk { standing }
-import ./terms { beats_blended, has_a_try_left }
+import ./terms { are_a_pair, beats_blended, has_a_try_left, have_spoken, responds_to, shared_floor }
 
 // People with nothing to settle take longer to get talking.
 const small_talk_wait = 2 * phrase_beats
+
+pub spec fn may_wish(night: Night, one: Guest, other: Guest) -> Bool {
+  if are_a_pair(one, other) {
+    any tie: Tie {
+      one == tie.first and other == tie.second and has_a_try_left(tie, night.talks)
+    }
+  } else {
+    not have_spoken(one, other, night.talks)
+      and beats_blended(night.mixer) >= 32
+      and shared_floor(night.floors, one, other, 32, night.floors.size)
+      and every record: Record {
+        not (responds_to(record, night.stances[Int(one)])
+          and responds_to(record, night.stances[Int(other)]))
+      }
+  }
+}
 
 // Those who have unfinished business come first.
 pub fn pairs(night: Night) -> List<(Guest, Guest)> {
@@ -15,6 +31,8 @@ pub fn pairs(night: Night) -> List<(Guest, Guest)> {
       result.has((tie.first, tie.second))
     }
   }
+
+  claim every (one, other) in result { may_wish(night, one, other) }
 
   if not night.mixer.is_blending() { return [] }
   var wishes =
@@ -45,6 +63,8 @@ fn is_mingling(night: Night, guest: Guest) -> Bool {
 
 // Small talk is between people from different records, who haven't spoken yet.
 fn would_chat(night: Night, one: Guest, other: Guest) -> Bool {
+  claim if result { may_wish(night, one, other) }
+
   tie_between(one, other) is none
     and night.stance(one).record() != night.stance(other).record()
     and night.shared_beats(one, other) >= small_talk_wait

@@ -6,8 +6,9 @@ import ./records { Record, phrase_beats }
 import ./stance { Stance, respond }
 import ./talk { Speaker, Talk, nook_count }
 import ./terms {
-  has_a_try_left, has_free_window, beats_blended, can_be_heard, is_in_history, is_under_way,
-  responds_to, share_a_guest, shared_floor, stirs, takes_part,
+  has_a_try_left, has_free_window, have_spoken, is_between, is_small_talk, beats_blended,
+  can_be_heard, is_in_history, is_under_way, responds_to, share_a_guest, shared_floor, stirs,
+  takes_part,
 }
 
 // The night runs from eight until midnight, and each bar of music is a minute of it.
@@ -63,6 +64,30 @@ pub type Night {
       if @talks[earlier].nook == @talks[later].nook {
         @talks[earlier].start + 32 <= @talks[later].start
       }
+    }
+  }
+
+  // A pair talk again only after a quarrel, and never a third time. The first of them speaks first.
+  claim every tie: Tie {
+    every at in 0..@talks.size {
+      if is_between(tie, @talks[at]) {
+        has_a_try_left(tie, @talks[..at]) and @talks[at].first.guest == tie.first
+      }
+    }
+  }
+
+  // Small talk takes two phrases, and is between people from different records who haven't spoken.
+  claim every at in 0..@talks.size {
+    if is_small_talk(@talks[at]) {
+      not have_spoken(@talks[at].first.guest, @talks[at].second.guest, @talks[..at])
+        and shared_floor(
+          @floors,
+          @talks[at].first.guest,
+          @talks[at].second.guest,
+          32,
+          @talks[at].start,
+        )
+        and @talks[at].first.record != @talks[at].second.record
     }
   }
 
@@ -231,6 +256,7 @@ spec fn Night.can_talk(self, one: Guest, other: Guest) -> Bool {
 
 // Takes two dancers aside to talk, or returns false if the rules don't allow that.
 fn Night.begin_talk(edit self, one: Guest, other: Guest) -> Bool {
+  proved require matchmaker.may_wish(self, one, other)
   claim @floors == old @floors
   claim result == (old self).can_talk(one, other)
   claim if result { @talks.size == (old @talks).size + 1 } else { identical(self, old self) }

@@ -71,18 +71,28 @@ test "two phrases together get people from different records making small talk" 
   expect night.talks[0].start == 28 + 32
 }
 
+test "two guests who have made small talk don't make it again" {
+  // Geoff and Bev chat in the first blend, and have two phrases together in the last one too.
+  var night = night_of([(:cherry, :three_phrases), (:umbrella, :cut)])
+  blend(edit night, :mirrorball, :cut)
+  begin_blend(edit night, :cherry, :four_phrases)
+  run(edit night, 4 + 40)
+  expect night.shared_beats(:geoff, :bev) == 40 and night.talks_now().is_empty()
+  expect summary(night).count(line => line == "Geoff, Bev: laughter") == 1
+}
+
 test "the hall has room for three conversations, and a fourth has to wait for a window" {
-  // All three pairs are on the floor from beat 66, and one conversation begins on each beat.
-  var night = night_of([(:cherry, :cut)])
-  begin_blend(edit night, :pineapple, :four_phrases)
+  // The blend starts on beat 60. Mo and Geoff are up already, and the other pairs by beat 66.
+  var night = night_of([(:thunder, :cut)])
+  begin_blend(edit night, :houseplant, :four_phrases)
   run(edit night, 4 + 24)
   expect night.talks_now().map(talk => (talk.first.guest, talk.start, talk.nook))
-    == [(Guest.priya, 82, 0), (Guest.winston, 83, 1), (Guest.walt, 84, 2)]
+    == [(Guest.mo, 76, 0), (Guest.bev, 82, 1), (Guest.juno, 83, 2)]
 
-  run(edit night, 29)
-  expect night.shared_beats(:bev, :kit) >= 16 and not night.begin_talk(:bev, :kit)
+  run(edit night, 23)
+  expect night.shared_beats(:dez, :ray) >= 32 and not night.begin_talk(:dez, :ray)
   run(edit night, 1)
-  expect night.begin_talk(:bev, :kit) and night.talks.last()?.nook == 0
+  expect night.begin_talk(:dez, :ray) and night.talks.last()?.nook == 0
 }
 
 test "everybody's business can be settled in half the night" {

@@ -87,3 +87,13 @@ pub spec fn has_a_try_left(tie: Tie, talks: [Talk]) -> Bool {
   talks.count(talk => is_between(tie, talk)) < 2
     and every talk in talks { not is_between(tie, talk) or is_quarrel(talk) }
 }
+
+pub spec fn have_spoken(one: Guest, other: Guest, talks: [Talk]) -> Bool {
+  talks.any(talk => takes_part(one, talk) and takes_part(other, talk))
+}
+
+pub spec fn are_a_pair(one: Guest, other: Guest) -> Bool {
+  any tie: Tie {
+    (one == tie.first and other == tie.second) or (one == tie.second and other == tie.first)
+  }
+}
