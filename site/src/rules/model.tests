@@ -1,0 +1,155 @@
+// A slow, plain telling of what the guests do, to compare with whole nights. It's given the
+// turntables' state, and reads the tables of guests, but it must call none of the rules' code.
+import random
+import ./guests { Guest, Mood, Tie, mood_of }
+import ./mixer { Length, Mixer, fastest, slowest }
+import ./night { Night, night_beats }
+import ./records { Record }
+
+// `heard` is how many beats they've listened for, and `danced` is how many of this blend's beats
+// they've danced through without a break.
+data Person { tune: Record? = none, heard: Int = 0, is_up: Bool = false, danced: Int = 0 }
+data Chat { guests: [Guest; 2], tunes: [Record?; 2], start: Int, window: Int }
+
+data Room {
+  beat: Int = 0,
+  people: List<Person> = List.filled(14, Person {}),
+  chats: List<Chat> = [],
+}
+
+fn Room.person(self, guest: Guest) -> Person { @people[Int(guest)] }
+
+fn Room.current(self) -> List<Chat> { @chats.filter(chat => @beat < chat.start + 32) }
+
+fn Room.chats_of(self, one: Guest, other: Guest) -> List<Chat> {
+  @chats.filter(chat => chat.guests.has(one) and chat.guests.has(other))
+}
+
+fn Chat.went_well(self) -> Bool {
+  moods = [0, 1].map(side => mood_of(@guests[side], @tunes[side] else panic("a talker has a tune")))
+  moods.has(Mood.tender) or not moods.has(Mood.sore)
+}
+
+fn Room.has_made_up(self, tie: Tie) -> Bool {
+  @chats_of(tie.first, tie.second).any(chat => chat.went_well())
+}
+
+fn Room.is_hopeful(self, tie: Tie) -> Bool {
+  not @has_made_up(tie) and @chats_of(tie.first, tie.second).size < 2
+}
+
+fn Room.have_danced(self, one: Guest, other: Guest, beats: Int) -> Bool {
+  [one, other].all(guest => @person(guest).is_up and @person(guest).danced >= beats)
+}
+
+fn Room.would_mingle(self, guest: Guest) -> Bool {
+  Tie.all.filter(tie => guest == tie.first or guest == tie.second).all(tie => {
+    are_both_stirred = @person(tie.first).tune is not none and @person(tie.second).tune is not none
+    not @has_made_up(tie) and not (@is_hopeful(tie) and are_both_stirred)
+  })
+}
+
+fn Room.next_to_talk(self) -> [Guest; 2]? {
+  for tie in Tie.all {
+    if @is_hopeful(tie) and @have_danced(tie.first, tie.second, 16) {
+      return [tie.first, tie.second]
+    }
+  }
+
+  if not @current().is_empty() { return none }
+  for one in Guest.all {
+    for other in Guest.all[Int(one) + 1..] {
+      if @have_danced(one, other, 32)
+          and @person(one).tune != @person(other).tune
+          and not Tie.all.any(tie => tie.first == one and tie.second == other)
+          and @would_mingle(one)
+          and @would_mingle(other)
+          and @chats_of(one, other).is_empty() {
+        return [one, other]
+      }
+    }
+  }
+
+  none
+}
+
+// `decks` is as it stands on the new beat.
+fn Room.advance(edit self, decks: Mixer) {
+  @beat += 1
+  (elapsed, drift) = (decks.blend?.elapsed else -1, decks.blend?.drift else 0)
+  var tunes: List<Record> = [decks.playing.record]
+  if elapsed >= 0 and decks.cued is some(deck) { tunes.push(deck.record) }
+
+  current = @current()
+  for guest in Guest.all {
+    was = @person(guest)
+    tune = tunes.last_where(record => mood_of(guest, record) is not none)
+    if tune is none or current.any(chat => chat.guests.has(guest)) {
+      @people[Int(guest)] = Person {}
+    } else if was.tune is none or drift.abs() > guest.nerve.tolerance {
+      @people[Int(guest)] = Person { tune }
+    } else {
+      heard = was.heard + 1
+      danced = if was.is_up and elapsed > 0 { was.danced + 1 } else { 0 }
+      @people[Int(guest)] = Person { tune, heard, is_up: heard >= guest.nerve.hesitation, danced }
+    }
+  }
+
+  window = [0, 1, 2].first_where(each => current.all(chat => chat.window != each)) else return
+  [one, other] = @next_to_talk() else return
+  their_tunes = [@person(one).tune, @person(other).tune]
+  @chats.push(Chat { guests: [one, other], tunes: their_tunes, start: @beat, window })
+  @people[Int(one)] = Person {}
+  @people[Int(other)] = Person {}
+}
+
+// This DJ keeps blending, mostly at matched speeds, and now and then knocks a turntable.
+fn improvise(edit night: Night, edit dice: random.Rng) {
+  if night.mixer.blend is none and dice.below(3) == 0 {
+    record = Record.all[dice.below(Record.all.size)]
+    tempo = night.mixer.playing.tempo.clamp(slowest(record), fastest(record))
+    night.apply(:cue(record))
+    night.apply(:set_playing_tempo(tempo))
+    night.apply(:set_cued_tempo(night.mixer.playing.tempo))
+    is_matched = night.mixer.playing.tempo == tempo
+    night.apply(:start_blend(if is_matched { Length.all[1 + dice.below(3)] } else { :cut }))
+  } else if dice.below(100) == 0 {
+    night.apply(:set_cued_tempo(night.mixer.playing.tempo + dice.between(-60, 60)))
+  } else if dice.below(8) == 0 {
+    night.apply(:set_cued_tempo(night.mixer.playing.tempo))
+  }
+}
+
+fn compare_night(seed: Int) -> Room {
+  var night = Night(), room = Room {}, dice = random.new(seed)
+  for _ in 0..night_beats {
+    improvise(edit night, edit dice)
+    night.advance()
+    room.advance(night.mixer)
+    expect night.stances.map(stance => (stance.record(), stance is :dancing(_)))
+      == room.people.map(person => (person.tune, person.is_up))
+  }
+
+  expect room.chats == night.talks.map(talk => Chat {
+    guests: [talk.first.guest, talk.second.guest],
+    tunes: [talk.first.record, talk.second.record],
+    start: talk.start,
+    window: talk.nook,
+  })
+
+  room
+}
+
+test "on every beat of any night, the guests do what the plain model says" (seed: u32) {
+  _ = compare_night(seed)
+}
+
+test "the model agrees on nights that have small talk, second tries and a full hall" {
+  rooms = List.filled_by(20, seed => compare_night(seed))
+  pairs = Tie.all.map(tie => [tie.first, tie.second])
+  expect rooms.sum(room => room.chats.count(chat => not pairs.has(chat.guests))) >= 20
+  expect rooms.any(room => room.chats.any(chat => chat.window == 2))
+  expect rooms.any(
+    room => Tie.all.any(tie => not room.is_hopeful(tie) and not room.has_made_up(tie))
+  )
+}
