@@ -15,6 +15,9 @@ import ./views/welcome { Welcome }
 
 with Speakers = WebAudio {}
 
+// Every note goes through the one function that sends none while the page is muted.
+claim never uses Speakers.play_beat except [game.sound_beat]
+
 view Page() {
   var listener = shortcuts.Listener()
 

@@ -13,8 +13,9 @@ test "a night with no blends ends at midnight with everyone alone" {
   tab = start_night()
   tab.type("Speed of the playing record", "1200")
   wait(8m)
-  expect time(tab) == "11:59 pm"
+  expect time(tab) == "11:59 pm" and Speakers.hush never called
   wait(1s)
+  expect Speakers.hush.calls.size == 1
   expect tab.texts(css(".score")) == ["Midnight · 0 of 7 pairs made up"]
   expect tab.count(css(".couple")) == 0 and tab.count(css(".single")) == 14
   beats = Speakers.play_beat.calls.size

@@ -29,6 +29,8 @@ pub fn play() {
 }
 
 pub fn pause() {
+  claim if old @phase == :playing { Speakers.hush called }
+
   if @phase != :playing { return }
   @phase = :paused
   Speakers.hush()
@@ -42,6 +44,8 @@ pub fn open_help() {
 pub fn close_help() { @shows_help = false }
 
 pub fn end_night() {
+  claim Speakers.hush called
+
   @phase = :over
   Speakers.hush()
 }
@@ -56,6 +60,8 @@ pub fn start_over() {
 }
 
 pub fn toggle_mute() {
+  claim if not old @is_muted { Speakers.hush called }
+
   @is_muted = not @is_muted
   if @is_muted { Speakers.hush() }
 }
@@ -98,6 +104,8 @@ task keep_time {
 }
 
 fn sound_beat() {
+  claim Speakers.play_beat.calls.size == if old @is_muted { 0 } else { 1 }
+
   if @is_muted { return }
   decks = @night.mixer
   notes = if @wears_headphones { mix.headphone_notes(decks) } else { mix.room_notes(decks) }

@@ -1,5 +1,7 @@
-import test_tabs { wait }
-import ./player { SilentSpeakers, dancers, start_night }
+import test_tabs { BrowserTab, css, wait }
+import ./music/mix
+import ./player { SilentSpeakers, bring_in, dancers, start_night }
+import ./rules/mixer { Mixer }
 
 with test_tabs, Speakers = SilentSpeakers {}
 
@@ -30,6 +32,61 @@ test "pausing and muting both stop the sound, but the guests dance on while it's
   tab.click("Mute")
   wait(1s)
   expect beats_played() == 3
+}
+
+test "muting cuts off the notes that are sounding, and unmuting doesn't" {
+  tab = start_night()
+  wait(1s)
+  expect Speakers.hush never called
+  tab.click("Mute")
+  expect Speakers.hush.calls.size == 1
+  tab.click("Mute")
+  expect Speakers.hush.calls.size == 1
+}
+
+test "the speakers are switched on in the click that starts the night, and in each that resumes it" {
+  tab = start_night()
+  expect Speakers.switch_on.calls.size == 1
+  tab.click("Pause")
+  tab.click("Play")
+  expect Speakers.switch_on.calls.size == 2
+}
+
+test "the speakers are sent the room's mix, beat for beat, through a blend and out of it" {
+  tab = start_night()
+  wait(100ms)
+  bring_in(tab, "Neon Telephone", 1200)
+  wait(20s)
+
+  var mixer = Mixer(:mirrorball)
+  expect beats_played() == 41
+  for beat, call in Speakers.play_beat.calls {
+    expect call.args.notes == mix.room_notes(mixer) and not call.args.notes.is_empty()
+    if beat == 0 {
+      mixer.apply(:cue(:telephone))
+      mixer.apply(:set_playing_tempo(1200))
+      mixer.apply(:set_cued_tempo(1200))
+      mixer.apply(:start_blend(:two_phrases))
+    }
+
+    mixer.advance()
+  }
+}
+
+// What has happened in the hall after one blend, with these keys pressed while it's cued.
+fn hall_after(tab: BrowserTab, keys: Str) -> List<Text> {
+  tab.click("Cue Neon Telephone")
+  for key in keys.words() { tab.press(key) }
+  wait(10s)
+  bring_in(tab, "Neon Telephone", 1200)
+  wait(15s)
+  tab.texts(css("[role=timer], .name-tag, .bubble b, .signature"))
+}
+
+test "mute and the headphones change nothing in the hall" {
+  plain = hall_after(start_night(), "")
+  expect plain.has("Geoff, giddy")
+  expect hall_after(start_night(), each("m", "h", "h m")) == plain
 }
 
 test "the headphones play the cued record, and no guest responds to it" {
