@@ -1,6 +1,7 @@
 // What comes out of the mixer on one beat.
 import ../rules/mixer { Deck, Mixer, full_level }
 import ../rules/records { Record, phrase_beats }
+import ../rules/terms { can_be_heard }
 import ./instruments { Note }
 import ./score { Part, hits_between }
 
@@ -45,6 +46,11 @@ fn playing_channel(mixer: Mixer) -> Channel {
 
 // Two bass lines would be mud, so the lead passes from one record to the other halfway through.
 fn room_channels(mixer: Mixer) -> List<Channel> {
+  // The room's mix has a channel for each record that the guests can hear, and for no other.
+  claim every record: Record {
+    result.any(channel => channel.record == record) == can_be_heard(record, mixer)
+  }
+
   playing = playing_channel(mixer)
   record = mixer.incoming() else return [playing]
   blend = mixer.blend else panic("a record comes in only during a blend")

@@ -10,6 +10,11 @@ test "every song has eight whole bars, and a tune of its own" {
   }
 }
 
+test "no two records play the same tune" {
+  tunes = Record.all.map(record => part_of(record, :lead, 32).map(hit => (hit.pitch, hit.at)))
+  expect tunes.all(tune => not tune.is_empty() and tunes.count(other => other == tune) == 1)
+}
+
 test "a tune is read with its rests and held notes" {
   // The disco record begins "e--a-ge-".
   expect part_of(:mirrorball, :lead, 4).map(hit => (hit.pitch, hit.at, hit.steps))

@@ -2,12 +2,12 @@ import ./instruments { Instrument }
 
 const test_rate = 8000.0
 
-// The left channel of the next blocks, each of which lasts 10 ms.
-fn Synth.listen(edit self, blocks: Int) -> List<F64> {
+// One channel of the next blocks, each of which lasts 10 ms. The left is 0, and the right is 1.
+fn Synth.listen(edit self, blocks: Int, channel: Int = 0) -> List<F64> {
   var heard = List<F64>(), block = List.filled(160, F32(0.0))
   for _ in 0..blocks {
     @fill(edit block)
-    for index in 0..80 { heard.push(F64(block[2 * index])) }
+    for index in 0..80 { heard.push(F64(block[2 * index + channel])) }
   }
 
   heard
@@ -28,9 +28,10 @@ test "every instrument sounds, and then dies away" {
   expect loudest(synth.listen(10)) < 0.001 and synth.voices.is_empty()
 }
 
-test "the A above middle C has 440 cycles a second" {
+test "the A above middle C has 440 cycles a second, and each octave doubles that" {
+  (pitch, hertz) = each((57, 220), (69, 440), (81, 880))
   var synth = Synth(test_rate)
-  synth.queue_beat([note(:whistle, length: 2.0)], 2.0)
+  synth.queue_beat([note(:whistle, pitch: pitch, length: 2.0)], 2.0)
   _ = synth.listen(50)
   heard = synth.listen(100)
   var cycles = 0
@@ -38,7 +39,7 @@ test "the A above middle C has 440 cycles a second" {
     if heard[index - 1] < 0.0 and heard[index] >= 0.0 { cycles += 1 }
   }
 
-  expect 438 <= cycles <= 442
+  expect hertz - 2 <= cycles <= hertz + 2
 }
 
 test "a beat starts exactly when the last one ends, though it's sent early or late" {
@@ -51,6 +52,38 @@ test "a beat starts exactly when the last one ends, though it's sent early or la
 
   // That's the lead of 90 ms and then half a second.
   expect heard.find_where(sample => sample != 0.0) == 720 + 4000
+}
+
+test "a note starts at its own place in the beat" {
+  var synth = Synth(test_rate)
+  synth.queue_beat([Note { ..note(:kick), start: 0.25 }], 0.5)
+  expect synth.listen(50).find_where(sample => sample != 0.0) == 720 + 2000
+}
+
+test "the timing starts afresh after a hush, a gap, or a beat that's sent far too early" {
+  (blocks_between, is_hushed) = each((44, true), (70, false), (10, false))
+  var synth = Synth(test_rate)
+  synth.queue_beat([], 0.5)
+  _ = synth.listen(blocks_between)
+  if is_hushed { synth.hush() }
+  synth.queue_beat([note(:kick)], 0.5)
+  expect synth.listen(30).find_where(sample => sample != 0.0) == 720
+}
+
+// The kick drum has no echo, which would reach both sides.
+fn kick_levels(gain: F64, pan: F64) -> List<F64> {
+  [0, 1].map(channel => {
+    var synth = Synth(test_rate)
+    synth.queue_beat([Note { ..note(:kick), gain, pan }], 0.5)
+    loudest(synth.listen(30, channel: channel))
+  })
+}
+
+test "a note is as loud as it's mixed, and comes from the side that it's mixed to" {
+  [left, right] = kick_levels(0.2, 0.0) else panic("there are two channels")
+  expect left > 0.05 and right == left
+  expect kick_levels(0.2, -1.0) == [left, 0.0] and kick_levels(0.2, 1.0) == [0.0, right]
+  expect 0.49 < kick_levels(0.1, 0.0)[0] / left < 0.51
 }
 
 test "hushing stops a long note, and drops those that are still to come" {
