@@ -1,6 +1,7 @@
 // What the DJ can expect of a blend, at the speeds that the turntables have now.
 import ./guests { Guest }
 import ./mixer { Length, Mixer, are_matched, fastest, slowest }
+import ./records { Record }
 
 // Nobody sits down while the drift stays within this.
 pub const safe_drift = 200
@@ -18,7 +19,25 @@ pub type Advice =
   // the next record's turntable can't make up the difference by itself.
   | clash(in_beats: Int, is_slow: Bool, needs_both: Bool)
 
+spec fn can_run_at(record: Record, tempo: Int) -> Bool {
+  (tempo - 10 * record.bpm).abs() <= record.bpm
+}
+
 pub fn advise(mixer: Mixer, chosen: Length) -> Advice {
+  // The DJ is never told to give up on records that can be matched, or to turn the wrong control.
+  claim if mixer.cued is some(deck) {
+    match result {
+      :out_of_reach => every tempo: Int {
+        not (can_run_at(mixer.playing.record, tempo) and can_run_at(deck.record, tempo))
+      }
+      :clash(_, too_slow, both) => too_slow == (deck.tempo < mixer.playing.tempo)
+        and both == not can_run_at(deck.record, mixer.playing.tempo)
+        and 9 * max(deck.record.bpm, mixer.playing.record.bpm)
+          <= 11 * min(deck.record.bpm, mixer.playing.record.bpm)
+      else => true
+    }
+  }
+
   next = mixer.cued else return :nothing_cued
   playing = mixer.playing
   length = mixer.blend?.length else chosen

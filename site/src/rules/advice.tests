@@ -1,6 +1,5 @@
 import ./dj { run }
 import ./night { Night }
-import ./records { Record }
 
 fn disco_into(record: Record, tempo: Int) -> Night {
   var night = Night()
@@ -15,6 +14,21 @@ test "a longer blend needs a closer match" {
   mixer = disco_into(:telephone, 1175).mixer
   expect advise(mixer, :three_phrases) == :close_enough
   expect advise(mixer, :four_phrases) == :clash(51, true, false)
+}
+
+test "during a blend, the advice is about that blend and not the length that's chosen" {
+  var night = disco_into(:telephone, 1175)
+  night.apply(:start_blend(:four_phrases))
+  run(edit night, 4 + 11)
+  expect advise(night.mixer, :cut) == :clash(40, true, false)
+}
+
+test "speeds match if they're within a fifth of a beat a minute" {
+  matches = [1177, 1178, 1182, 1183].map(tempo => {
+    advise(disco_into(:telephone, tempo).mixer, :two_phrases) == :matched
+  })
+
+  expect matches == [false, true, true, false]
 }
 
 test "some records need both turntables moved, and some can't be reached" {

@@ -80,6 +80,7 @@ pub type Move = cue(Record) | set_playing_tempo(Int) | set_cued_tempo(Int) | sta
 // Makes one of the DJ's moves. One that makes no sense just now is ignored.
 pub fn Mixer.apply(edit self, move: Move) {
   // What the room can hear changes only on a beat.
+  claim @played == old @played
   claim @playing.record == old @playing.record and @incoming() == old @incoming()
   claim every record: Record { can_be_heard(record, self) == can_be_heard(record, old self) }
   claim max(beats_blended(self), -1) == max(beats_blended(old self), -1)

@@ -39,3 +39,24 @@ test "dancers sit down one after another as the beats come apart" {
   expect stances(:geoff, :telephone, 1121).find_where(stance => not is_up(stance)) == 6
   expect stances(:bev, :telephone, 1121).find_where(stance => not is_up(stance)) == 7
 }
+
+test "the shy sit down as soon as the drift leaves the green, and the eager hold out longest" {
+  // The new record gains 5 thousandths of a beat on each beat, and 10 toward the end.
+  var mixer = Mixer(:mirrorball), sat_at = Map<Guest, Int>()
+  mixer.apply(:set_playing_tempo(1200))
+  mixer.apply(:cue(:cherry))
+  mixer.apply(:set_cued_tempo(1207))
+  mixer.apply(:start_blend(:four_phrases))
+  for _ in 0..4 { mixer.advance() }
+  for beat in 0..63 {
+    if beat == 50 { mixer.apply(:set_cued_tempo(1212)) }
+    mixer.advance()
+    for guest in [Guest.kit, Guest.geoff, Guest.bev] {
+      if not is_up(respond(guest, :dancing(:mirrorball), mixer)) {
+        _ = sat_at.get_or_insert(guest, mixer.drift())
+      }
+    }
+  }
+
+  expect sat_at.values() == [205, 265, 325]
+}
