@@ -1,7 +1,9 @@
 // A DJ for the tests to hire.
+import ./guests { Guest }
 import ./mixer { Length, slowest, fastest }
 import ./night { Night }
 import ./records { Record }
+import ./talk { Speaker, Talk }
 
 pub fn run(edit night: Night, beats: Int) {
   for _ in 0..beats { night.advance() }
@@ -26,6 +28,12 @@ pub fn night_of(set: [(Record, Length)]) -> Night {
   var night = Night()
   for (record, length) in set { blend(edit night, record, length) }
   night
+}
+
+// A conversation that's made up, for a test that needs no night around it.
+pub fn chat(one: Guest, record: Record, other: Guest, other_record: Record, start: Int) -> Talk {
+  first = Speaker { guest: one, record }
+  Talk { first, second: Speaker { guest: other, record: other_record }, start, nook: 0 }
 }
 
 // This set settles everybody's business.

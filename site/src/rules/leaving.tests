@@ -1,11 +1,4 @@
-import ./dj { night_of, perfect_set }
-import ./records { Record }
-import ./talk { Speaker }
-
-fn chat(one: Guest, record: Record, other: Guest, other_record: Record, start: Int) -> Talk {
-  first = Speaker { guest: one, record }
-  Talk { first, second: Speaker { guest: other, record: other_record }, start, nook: 0 }
-}
+import ./dj { chat, night_of, perfect_set }
 
 test "with no conversations, everyone leaves alone" {
   expect couples([]).is_empty() and singles([]) == Guest.all

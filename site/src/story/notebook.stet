@@ -7,6 +7,10 @@ pub type Notebook {
   tonight: Set<(Guest, Record)> = Set(),
   all_nights: Set<(Guest, Record)> = Set(),
 }
+  // Nothing that has been learned is forgotten.
+  claim every method {
+    every memory in old @all_nights { @all_nights.has(memory) }
+  }
 
 pub fn Notebook.new() -> Notebook { Notebook {} }
 

@@ -52,3 +52,7 @@ test "every request is for a record in its writer's history, and everyone writes
   expect requests.all(request => request.guest.remembers(request.record))
   expect Guest.all.all(guest => requests.any(request => request.guest == guest))
 }
+
+test "a request arrives on the first beat of its phrase" {
+  expect [0, 63, 64, 639, 640].map(beat => waiting(beat, Notebook()).size) == [3, 3, 5, 21, 23]
+}
