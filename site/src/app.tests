@@ -1,5 +1,5 @@
 import test_tabs { css, open_tab, role, wait }
-import ./player { SilentSpeakers, dancers, start_night, time }
+import ./player { SilentSpeakers, call_it_a_night, dancers, start_night, time }
 
 with test_tabs, Speakers = SilentSpeakers {}
 
@@ -38,6 +38,26 @@ test "leaving the tab pauses the night" {
   wait(1m)
   tab.show()
   expect time(tab) == "8:00 pm" and tab.is_visible("Play")
+}
+
+test "leaving the tab neither starts a night nor reopens one that's over" {
+  tab = open_tab("/")
+  tab.hide()
+  tab.show()
+  tab.click("Start the night")
+  call_it_a_night(tab)
+  tab.hide()
+  tab.show()
+  expect tab.is_visible("Who left with whom")
+}
+
+test "one key both pauses and plays" {
+  tab = start_night()
+  tab.press("p")
+  wait(1m)
+  tab.press("p")
+  wait(3s)
+  expect time(tab) == "8:01 pm"
 }
 
 test "the note can be put away without starting, and reading it again pauses the night" {

@@ -48,6 +48,9 @@ test "the account tells of a reunion, a new friendship and a quarrel" {
   expect tab.texts(css(".single p"))[6]
     == "Quarreled with Lenny, and has since thought of the perfect reply."
   expect tab.texts(css(".single p"))[1] == "Went home and dusted the piano."
+
+  // Priya, Ray and Lenny are frowning.
+  expect tab.count(css(`.single [d="M-3 8Q0 5.5 3 8"]`)) == 3
 }
 
 test "the night waits for an answer, and goes on if it's no" {
@@ -58,6 +61,49 @@ test "the night waits for an answer, and goes on if it's no" {
   expect time(tab) == "8:00 pm"
   wait(3s)
   expect time(tab) == "8:01 pm"
+}
+
+test "no key gets the night going behind the question, and a no leaves a paused night paused" {
+  tab = start_night()
+  tab.click("Cue Neon Telephone")
+  tab.click("Pause")
+  tab.click("Call it a night")
+  for key in ["p", "b"] { tab.press(key) }
+  wait(1m)
+  tab.click("Keep playing")
+  wait(1m)
+  expect time(tab) == "8:00 pm" and tab.is_enabled("Bring it in")
+}
+
+test "the booth's keys do nothing once the night is over, and the next one starts with it cleared" {
+  tab = start_night()
+  tab.click("Cue Neon Telephone")
+  for key in ["l", "h"] { tab.press(key) }
+  call_it_a_night(tab)
+  for key in ["p", "b", "m", "?"] { tab.press(key) }
+  wait(5s)
+  expect tab.is_visible("Who left with whom") and not tab.is_visible("Back to the floor")
+  expect Speakers.play_beat.calls.size == 1
+
+  tab.click("Play the night again")
+  tab.click("Cue Neon Telephone")
+  expect tab.texts(css(".lengths [aria-pressed=true]")) == ["2 phrases"]
+  expect tab.attribute("Listen in the headphones", "aria-pressed") == "false"
+  expect tab.attribute("Mute", "aria-pressed") == "false"
+}
+
+test "a conversation that's still going on at midnight counts" {
+  set_time_limit(2m)
+
+  // The blend starts on beat 940, so Mo and Geoff begin to talk on beat 958.
+  tab = start_night()
+  tab.type("Speed of the playing record", "1200")
+  wait(468200ms)
+  bring_in(tab, "Neon Telephone", 1200)
+  wait(15s)
+  expect tab.texts(css(".score")) == ["Midnight · 1 of 7 pairs made up"]
+  expect tab.texts(css(".couple small"))
+    == ["Talked at 11:59 pm, between Neon Telephone and Mirrorball Heart"]
 }
 
 test "a second night starts afresh, even from the middle of a blend, but keeps what was learned" {

@@ -19,6 +19,9 @@ pub var length = Length.two_phrases
 pub var is_muted = false
 pub var wears_headphones = false
 
+// The headphones are only for a record that's waiting on the second turntable.
+tested claim not @wears_headphones or @can_blend
+
 // A tempo is in tenths of a beat a minute.
 pub live beat_length = 10m / @night.mixer.playing.tempo
 

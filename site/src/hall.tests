@@ -30,14 +30,16 @@ test "talkers stand at their own window, each in the mood of their own memory" {
   expect tab.count(css("[data-guest=bev].wistful, [data-guest=carol].tender")) == 2
 }
 
-test "the floor takes a record's color only once it can be heard" {
+test "the floor takes a record's color, and its platter turns, only once it can be heard" {
   tab = start_night()
   disco = css(`.tile[fill="#c9a2ff"]`)
   synth_pop = css(`.tile[fill="#ff7ad9"]`)
   tab.click("Cue Neon Telephone")
   wait(1s)
   expect (tab.count(disco), tab.count(synth_pop)) == (32, 0)
+  expect tab.count(css(".turning")) == 1
   bring_in(tab, "Neon Telephone", 1200)
   wait(3s)
   expect (tab.count(disco), tab.count(synth_pop)) == (16, 16)
+  expect tab.count(css(".turning")) == 2
 }

@@ -37,6 +37,9 @@ test "the list says who has made up and who has quarreled" {
   expect tab.is_visible(role(:tab, "Who should talk (0 of 7)"))
   bring_in(tab, "Neon Telephone", 1140)
   finish_blend(tab)
+
+  // Mo and Geoff are still talking, so how it goes isn't given away.
+  expect tab.count(css(".guest.talking")) == 2 and tab.texts(css(".standing")).is_empty()
   bring_in(tab, "Sunrise Again", 1200)
   wait(40s)
   expect tab.is_visible(role(:tab, "Who should talk (1 of 7)"))
@@ -44,6 +47,9 @@ test "the list says who has made up and who has quarreled" {
   expect tab.texts(css("[data-tie=bandmates] .standing")) == ["One more try."]
   expect tab.attribute(css(".pair:last-child"), "data-tie") == "parents"
   expect tab.texts(css("[data-tie=sisters] .standing")).is_empty()
+  tab.click("Overheard")
+  expect tab.texts(css(".notes h3")).map(heading => "{heading.cut(',').0}")
+    == ["Ray and Lenny", "Priya and Tom", "Mo and Geoff"]
 }
 
 test "what was overheard is kept, and never runs ahead of what's been said" {

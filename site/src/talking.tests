@@ -1,5 +1,5 @@
 import test_tabs { css, wait }
-import ./player { SilentSpeakers, bring_in, dancers, start_night }
+import ./player { SilentSpeakers, bring_in, dancers, finish_blend, start_night }
 import ./speakers { Speakers }
 
 with test_tabs, Speakers = SilentSpeakers {}
@@ -23,6 +23,24 @@ test "a ring closes over a phrase, and then the two step aside and talk" {
     == ["Geoff, giddy And you still stand close enough to get burned."]
   wait(4s)
   expect tab.count(css(".bubble")) == 0
+}
+
+test "no ring forms between two who have made up, or while one of them is sitting down" {
+  tab = start_night()
+  bring_in(tab, "Neon Telephone", 1200, length: "4 phrases")
+  wait(6s)
+  expect tab.count(css(".courage")) == 1
+  tab.type("Speed of the next record", "1026")
+  while dancers(tab).has("Geoff ’78") { wait(100ms) }
+  expect dancers(tab).has("Mo ’84") and tab.count(css(".courage")) == 0
+  tab.type("Speed of the next record", "1200")
+  finish_blend(tab)
+  wait(20s)
+
+  bring_in(tab, "Mirrorball Heart", 1200)
+  wait(8s)
+  expect dancers(tab).has("Mo ’84") and dancers(tab).has("Geoff ’78")
+  expect tab.count(css(".courage")) == 0
 }
 
 test "two conversations at once have a window each" {
