@@ -8,6 +8,7 @@ import ./terms { are_a_pair, beats_blended, has_a_try_left, have_spoken, respond
 // People with nothing to settle take longer to get talking.
 const small_talk_wait = 2 * phrase_beats
 
+// A pair need a try left. Any other two need all that small talk takes.
 pub spec fn may_wish(night: Night, one: Guest, other: Guest) -> Bool {
   if are_a_pair(one, other) {
     any tie: Tie {

@@ -6,8 +6,8 @@ import ./records { Record, phrase_beats }
 import ./stance { Stance, respond }
 import ./talk { Speaker, Talk, nook_count }
 import ./terms {
-  has_a_try_left, has_free_window, have_spoken, is_between, is_small_talk, beats_blended,
-  can_be_heard, is_in_history, is_under_way, responds_to, share_a_guest, shared_floor, stirs,
+  beats_blended, can_be_heard, has_a_try_left, has_free_window, have_spoken, is_between,
+  is_in_history, is_small_talk, is_under_way, responds_to, share_a_guest, shared_floor, stirs,
   takes_part,
 }
 
@@ -98,17 +98,19 @@ pub type Night {
     }
   }
 
-  // The past is never rewritten.
+  // The past is never rewritten, and a beat is recorded with just those who were dancing.
   claim every method {
-    @floors.starts_with(old @floors) and @talks.starts_with(old @talks)
+    @talks.starts_with(old @talks)
+      and (@floors == old @floors or @floors == old @floors + [old @dancers()])
   }
 
-  // A conversation begins only once a blend has run for a phrase, so the whole of the shared phrase
-  // falls within that blend. Each of the two talks about the record that stirs them just then.
+  // A conversation begins only once a blend has run for a phrase, or two for small talk, so all the
+  // beats that were shared fall within that blend. Each talks about the record that stirs them
+  // then.
   claim every method {
     every talk in @talks[(old @talks).size..] {
       talk.start == @floors.size
-        and beats_blended(@mixer) >= 16
+        and beats_blended(@mixer) >= (if is_small_talk(talk) { 32 } else { 16 })
         and stirs(talk.first.record, talk.first.guest, @mixer)
         and stirs(talk.second.record, talk.second.guest, @mixer)
     }
@@ -196,7 +198,6 @@ pub fn Night.apply(edit self, move: Move) {
 // Moves on to the next beat. At most one conversation begins on it.
 pub fn Night.advance(edit self) {
   claim @floors == old @floors + [old @dancers()]
-
   claim @talks.size <= (old @talks).size + 1
 
   // A conversation does begin if a pair who have a try left have shared a phrase of the blend, are
@@ -226,7 +227,6 @@ pub fn Night.advance(edit self) {
 
 fn Night.play_beat(edit self) {
   claim @floors == old @floors + [old @dancers()]
-
   claim @talks == old @talks
   claim every guest: Guest {
     @talks.any(talk => takes_part(guest, talk) and is_under_way(talk, @floors.size))
