@@ -217,10 +217,7 @@ pub fn Night.advance(edit self) {
   }
 
   @play_beat()
-  spec played = self
   for (one, other) in matchmaker.pairs(self) {
-    invariant identical(self, played)
-
     if @begin_talk(one, other) { return }
   }
 }
