@@ -1,5 +1,6 @@
-// The words that the claims are written in. They're spelled out here from the brief and README.md,
-// and call none of the code's helpers, so that a slip in a helper can't change a claim as well.
+// The words that the claims are written in, spelled out from the brief and README.md. They read the
+// tables of moods and ties, but none of the code's helpers or constants, so that a slip in one of
+// those can't change a claim as well. Keep it that way, however alike the two look.
 import ./guests { Guest, Mood, Tie, mood_of }
 import ./mixer { Mixer }
 import ./records { Record }
