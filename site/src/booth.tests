@@ -87,6 +87,39 @@ test "a clash clears the floor, and matching the speeds fills it again" {
   expect dancers(tab).size == 6
 }
 
+test "the advice warns of a cut that will sit dancers down, and of no other" {
+  tab = start_night()
+  tab.click("Quick cut")
+  tab.click("Cue Neon Telephone")
+  expect tab.count(css(".advice.bad")) == 0
+
+  // Bev and Juno know both records, so only the clash can get them off the floor.
+  tab.click("Cue Houseplant")
+  wait(4s)
+  expect dancers(tab) == ["Geoff ’78", "Bev ’78", "Juno ’78"]
+  expect advice(tab) == "Even a cut will clash at these speeds, and dancers may sit."
+  expect tab.count(css(".advice.bad")) == 1
+  tab.click("Bring it in")
+  finish_blend(tab)
+  expect not dancers(tab).has("Juno ’20")
+}
+
+test "speeds that are matched too late aren't good news until the beats are back in step" {
+  tab = start_night()
+  tab.click("Cue Umbrella Weather")
+  tab.click("4 phrases")
+  tab.click("Bring it in")
+  wait(11s)
+  tab.type("Speed of the playing record", "1100")
+  tab.type("Speed of the next record", "1100")
+  wait(5s)
+  expect dancers(tab).is_empty()
+  expect advice(tab) == "The speeds match, but the beats aren’t back in step yet."
+  expect tab.count(css(".advice.good")) == 0
+  wait(10s)
+  expect tab.texts(css(".advice.good")) == ["The speeds match."] and dancers(tab).size == 5
+}
+
 test "a blend can be set up during a pause, and starting it ends the pause" {
   tab = start_night()
   tab.click("Pause")
