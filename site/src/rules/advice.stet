@@ -19,11 +19,20 @@ pub type Advice =
   // the next record's turntable can't make up the difference by itself.
   | clash(in_beats: Int, is_slow: Bool, needs_both: Bool)
 
+pub fn Advice.is_warning(self) -> Bool {
+  self is not :nothing_cued | :just_a_cut | :matched | :close_enough
+}
+
 spec fn can_run_at(record: Record, tempo: Int) -> Bool {
   (tempo - 10 * record.bpm).abs() <= record.bpm
 }
 
 pub fn advise(mixer: Mixer, chosen: Length) -> Advice {
+  // The DJ is warned whenever the chart leaves the green, and only then.
+  claim if mixer.cued is not none {
+    result.is_warning() == mixer.forecast(chosen).any(drift => drift.abs() > 200)
+  }
+
   // The DJ is never told to give up on records that can be matched, or to turn the wrong control.
   claim if mixer.cued is some(deck) {
     match result {

@@ -48,3 +48,26 @@ test "a blend that's called safe never drifts far enough to lose a dancer" {
     night.advance()
   }
 }
+
+type Gap = Int where -10 <= it <= 10
+
+test "no dancer sits down during their tune unless the DJ was warned" (
+  record: Record,
+  length: Length,
+  wait: u8,
+  gap: Gap,
+) {
+  // The record comes in at its own speed, and at some point the DJ has a go at matching it.
+  var night = disco_into(record, record.bpm * 10)
+  night.apply(:start_blend(length))
+  run(edit night, wait % (4 + length.beats))
+  night.apply(:set_playing_tempo(record.bpm * 10))
+  night.apply(:set_cued_tempo(night.mixer.playing.tempo + gap))
+  if advise(night.mixer, length).is_warning() { return }
+
+  while night.mixer.blend is not none {
+    dancers = night.dancers()
+    night.advance()
+    expect dancers.all(guest => night.stance(guest) is not :listening(_, _))
+  }
+}

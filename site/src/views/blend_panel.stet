@@ -29,7 +29,7 @@ pub view BlendPanel() {
     </div>
     <p
       class="advice"
-      class.bad={@outlook is :clash(_, _, _) | :out_of_reach}
+      class.bad={@outlook.is_warning()}
       class.good={@outlook is :matched | :close_enough}
     >
       {wording(@outlook)}
