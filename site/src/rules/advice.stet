@@ -13,6 +13,9 @@ pub type Advice =
   | just_a_cut
   | matched
   | close_enough
+  | rough_cut
+  // The speeds match, but the beats have drifted too far, and are still easing back.
+  | out_of_step
   // No setting of the two turntables would match these records.
   | out_of_reach
   // `in_beats` is how much more of the blend goes by before the drift is unsafe. If `needs_both`,
@@ -50,10 +53,16 @@ pub fn advise(mixer: Mixer, chosen: Length) -> Advice {
   next = mixer.cued else return :nothing_cued
   playing = mixer.playing
   length = mixer.blend?.length else chosen
-  if length == :cut { return :just_a_cut }
-  if are_matched(playing.tempo, next.tempo) { return :matched }
-  in_beats =
-    mixer.forecast(length).find_where(drift => drift.abs() > safe_drift) else return :close_enough
+  clash = mixer.forecast(chosen).find_where(drift => drift.abs() > safe_drift)
+  if length == :cut {
+    return if clash is none { :just_a_cut } else { :rough_cut }
+  }
+
+  if are_matched(playing.tempo, next.tempo) {
+    return if clash is none { :matched } else { :out_of_step }
+  }
+
+  in_beats = clash else return :close_enough
 
   if slowest(playing.record) > fastest(next.record)
       or slowest(next.record) > fastest(playing.record) {

@@ -54,9 +54,11 @@ fn progress(blend: Blend) -> Text {
 fn wording(outlook: Advice) -> Text {
   match outlook {
     :nothing_cued => "People talk only while two records are blending."
-    :just_a_cut => "A cut works at any speed, but nobody gets to talk."
+    :just_a_cut => "A cut will work at these speeds, but nobody gets to talk."
     :matched => "The speeds match."
     :close_enough => "Close enough for a blend this long."
+    :rough_cut => "Even a cut will clash at these speeds, and dancers may sit."
+    :out_of_step => "The speeds match, but the beats aren’t back in step yet."
     :out_of_reach => "These can’t be matched. Cut, or go by way of another record."
     :clash(_, true, true) => "Too slow. You’ll have to slow the playing record too."
     :clash(_, false, true) => "Too fast. You’ll have to speed up the playing record too."
