@@ -120,6 +120,19 @@ test "speeds that are matched too late aren't good news until the beats are back
   expect tab.texts(css(".advice.good")) == ["The speeds match."] and dancers(tab).size == 5
 }
 
+test "the DJ isn't sent to both turntables when one will do" {
+  tab = start_night()
+  for label in ["Cue Leave a Light On", "Quick cut", "Bring it in"] { tab.click(label) }
+  finish_blend(tab)
+  tab.click("2 phrases")
+  tab.click("Cue Whistle Me Home")
+
+  // This record goes down to 88.2, which counts as a match for 88.
+  expect advice(tab) == "The next record is too fast. It will clash in 2 beats."
+  tab.type("Speed of the next record", "882")
+  expect advice(tab) == "The speeds match."
+}
+
 test "a blend can be set up during a pause, and starting it ends the pause" {
   tab = start_night()
   tab.click("Pause")
