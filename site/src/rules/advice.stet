@@ -50,6 +50,13 @@ pub fn advise(mixer: Mixer, chosen: Length) -> Advice {
     }
   }
 
+  // Nor is the DJ sent to the playing record when the next one could be matched to it.
+  claim if mixer.cued is some(deck) and result is :clash(_, _, true) {
+    every tempo: Int {
+      not (can_run_at(deck.record, tempo) and (tempo - mixer.playing.tempo).abs() <= 2)
+    }
+  }
+
   next = mixer.cued else return :nothing_cued
   playing = mixer.playing
   length = mixer.blend?.length else chosen

@@ -72,3 +72,38 @@ test "no dancer sits down during their tune unless the DJ was warned" (
     expect dancers.all(guest => night.stance(guest) is not :listening(_, _))
   }
 }
+
+// Whether some setting of the next record's turntable is a match, or is close enough.
+fn is_one_turntable_enough(mixer: Mixer, length: Length, record: Record) -> Bool {
+  for tempo in record.bpm * 9..=record.bpm * 11 {
+    var tried = copy mixer
+    tried.apply(:set_cued_tempo(tempo))
+    if advise(tried, length) is :matched | :out_of_step | :close_enough { return true }
+  }
+
+  false
+}
+
+test "the DJ is sent to both turntables just when no setting of the next one will do" (
+  record: Record,
+  is_slow: Bool,
+  gap: Gap,
+  length: Length,
+  beats_in: u8?,
+) {
+  // The playing record is near one end of the next one's reach.
+  tempo = record.bpm * (if is_slow { 11 } else { 9 }) + gap
+  playing = Record.all.first_where(
+    other => other != record and other.bpm * 9 <= tempo <= other.bpm * 11
+  ) else return
+  var mixer = Mixer(playing)
+  mixer.apply(:set_playing_tempo(tempo))
+  mixer.apply(:cue(record))
+  if beats_in is some(beats) {
+    mixer.apply(:start_blend(length))
+    for _ in 0..beats % 8 { mixer.advance() }
+  }
+
+  :clash(_, _, needs_both) = advise(mixer, length) else return
+  expect needs_both == not is_one_turntable_enough(mixer, length, record)
+}
