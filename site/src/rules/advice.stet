@@ -30,37 +30,46 @@ spec fn can_run_at(record: Record, tempo: Int) -> Bool {
   (tempo - 10 * record.bpm).abs() <= record.bpm
 }
 
+// Speeds within a fifth of a beat a minute count as matched.
+spec fn can_match(record: Record, tempo: Int) -> Bool {
+  any near in tempo - 2..=tempo + 2 { can_run_at(record, near) }
+}
+
 pub fn advise(mixer: Mixer, chosen: Length) -> Advice {
   // The DJ is warned whenever the chart leaves the green, and only then.
   claim if mixer.cued is not none {
     result.is_warning() == mixer.forecast(chosen).any(drift => drift.abs() > 200)
   }
 
-  // The DJ is never told to give up on records that can be matched, or to turn the wrong control.
+  // The DJ is never told to give up on records that can be matched, or to turn a control the wrong
+  // way.
   claim if mixer.cued is some(deck) {
     match result {
       :out_of_reach => every tempo: Int {
-        not (can_run_at(mixer.playing.record, tempo) and can_run_at(deck.record, tempo))
+        not (can_run_at(mixer.playing.record, tempo) and can_match(deck.record, tempo))
       }
-      :clash(_, too_slow, both) => too_slow == (deck.tempo < mixer.playing.tempo)
-        and both == not can_run_at(deck.record, mixer.playing.tempo)
+      :clash(_, too_slow, _) => too_slow == (deck.tempo < mixer.playing.tempo)
         and 9 * max(deck.record.bpm, mixer.playing.record.bpm)
           <= 11 * min(deck.record.bpm, mixer.playing.record.bpm)
       else => true
     }
   }
 
-  // Nor is the DJ sent to the playing record when the next one could be matched to it.
-  claim if mixer.cued is some(deck) and result is :clash(_, _, true) {
-    every tempo: Int {
-      not (can_run_at(deck.record, tempo) and (tempo - mixer.playing.tempo).abs() <= 2)
+  // The DJ is sent to the playing record only if the next one can't be matched to it, and is sent
+  // to the next one alone only if it has a speed that will do.
+  claim if mixer.cued is some(deck) and result is :clash(_, _, both) {
+    if both {
+      not can_match(deck.record, mixer.playing.tempo)
+    } else {
+      can_match(deck.record, mixer.playing.tempo)
+        or closest_match(mixer).forecast(chosen).all(drift => drift.abs() <= 200)
     }
   }
 
   next = mixer.cued else return :nothing_cued
   playing = mixer.playing
   length = mixer.blend?.length else chosen
-  clash = mixer.forecast(chosen).find_where(drift => drift.abs() > safe_drift)
+  clash = first_clash(mixer, chosen)
   if length == :cut {
     return if clash is none { :just_a_cut } else { :rough_cut }
   }
@@ -76,6 +85,22 @@ pub fn advise(mixer: Mixer, chosen: Length) -> Advice {
     return :out_of_reach
   }
 
-  needs_both = not (slowest(next.record) <= playing.tempo <= fastest(next.record))
-  :clash(in_beats, next.tempo < playing.tempo, needs_both)
+  :clash(in_beats, next.tempo < playing.tempo, needs_both(mixer, chosen))
+}
+
+// How many more beats of the blend go by before its drift is unsafe.
+fn first_clash(mixer: Mixer, chosen: Length) -> Int? {
+  mixer.forecast(chosen).find_where(drift => drift.abs() > safe_drift)
+}
+
+// Whether there's still a clash once the next record is as near to the playing speed as it goes.
+fn needs_both(mixer: Mixer, chosen: Length) -> Bool {
+  closest = closest_match(mixer)
+  next = closest.cued else panic("a clash has two records")
+  not are_matched(mixer.playing.tempo, next.tempo) and first_clash(closest, chosen) is not none
+}
+
+fn closest_match(take mixer: Mixer) -> Mixer {
+  mixer.apply(:set_cued_tempo(mixer.playing.tempo))
+  mixer
 }
