@@ -53,6 +53,30 @@ test "the account tells of a reunion, a new friendship and a quarrel" {
   expect tab.count(css(`.single [d="M-3 8Q0 5.5 3 8"]`)) == 3
 }
 
+test "the newlyweds don't say that nothing changed above a photograph of new friends" {
+  tab = start_night()
+  wait(10s)
+  bring_in(tab, "Cherry Cola", 1200, length: "3 phrases")
+  while tab.count(css(".bubble")) == 0 { wait(500ms) }
+  call_it_a_night(tab)
+  expect tab.has_text(css(".score"), "0 of 7 pairs made up")
+  expect tab.texts(css(".couple h3")) == ["Geoff & Bev"]
+  expect tab.texts(css(".thanks"))
+    == ["“The old feuds are all intact, but we saw new friends leave together.” Nell & Idris"]
+}
+
+test "Kit isn't said to have nearly spoken, after a whole conversation" {
+  tab = start_night()
+  bring_in(tab, "Neon Telephone", 1200, length: "Quick cut")
+  wait(15s)
+  bring_in(tab, "Sunrise Again", 1200, length: "4 phrases")
+  finish_blend(tab)
+  expect tab.texts(css(".bubble b")) == ["Kit, sore"]
+  call_it_a_night(tab)
+  captions = tab.texts(css(".single figcaption")).filter(text => text.starts_with("Kit"))
+  expect captions == ["Kit Said hello to somebody, though not to the one who mattered."]
+}
+
 test "the night waits for an answer, and goes on if it's no" {
   tab = start_night()
   tab.click("Call it a night")
