@@ -58,11 +58,11 @@ table alone(guest: Guest) -> Str {
   :odette  => "Waited by the door a little longer than she needed to."
 }
 
-// What the newlyweds write to the DJ, by how many pairs made up.
-pub table thanks(mended: Int) -> Str {
-  0     => "Lovely music. Everyone went home exactly as they came."
-  1..=2 => "We saw who was talking by the window. That alone was worth the cake."
-  3..=4 => "Half the family is speaking again. We may have to get a bigger table."
-  5..=6 => "We don’t know what you did, but the holidays are going to be very crowded."
-  else  => "Every last one of them. We only asked for a bit of disco."
+// What the newlyweds write to the DJ, by how many pairs made up and how many couples left.
+pub table thanks(mended: Int, couples: Int) -> Str {
+  0     | _ => "Lovely music. Everyone went home exactly as they came."
+  1..=2 | _ => "We saw who was talking by the window. That alone was worth the cake."
+  3..=4 | _ => "Half the family is speaking again. We may have to get a bigger table."
+  5..=6 | _ => "We don’t know what you did, but the holidays are going to be very crowded."
+  else      => "Every last one of them. We only asked for a bit of disco."
 }

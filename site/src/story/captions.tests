@@ -1,4 +1,7 @@
-import ../rules/dj { chat }
+import ../rules/dj { chat, night_of }
+import ../rules/leaving
+import ../rules/records { Record }
+import ../rules/talk { mended_count }
 
 test "a couple's caption follows how they talked, and whether they had old business" {
   expect couple_caption(chat(:mo, :telephone, :geoff, :umbrella, 0)).starts_with("Shared a taxi")
@@ -16,6 +19,33 @@ test "each of a pair who quarreled is said to have quarreled with the other" {
 
 test "the newlyweds say that nobody made up, or that everyone did, only if it's so" {
   mended = each(0..=7)
-  expect thanks(mended).contains("exactly as they came") == (mended == 0)
-  expect thanks(mended).contains("Every last one") == (mended == 7)
+  expect thanks(mended, mended).contains("exactly as they came") == (mended == 0)
+  expect thanks(mended, mended).contains("Every last one") == (mended == 7)
+}
+
+// Most captions tell of what came after the party. These are the ones that say what happened at it.
+fn expect_a_true_account(talks: [Talk]) {
+  couples = leaving.couples(talks)
+  note = thanks(mended_count(talks), couples.size)
+  if note.contains("exactly as they came") { expect couples.is_empty() }
+  if note.contains("feuds are all intact") {
+    expect not couples.is_empty() and couples.all(couple => couple.tie() is none)
+  }
+
+  for guest in leaving.singles(couples) {
+    caption = single_caption(guest, talks)
+    theirs = talks.filter(talk => talk.has(guest))
+    if caption.contains("Nearly said hello") { expect theirs.is_empty() }
+    if caption.contains("Said hello") { expect not theirs.is_empty() }
+    for other in Guest.all {
+      if caption.contains("Quarreled with {other.called},") {
+        expect theirs.any(talk => talk.has(other) and talk.tone() == :quarrel)
+      }
+    }
+  }
+}
+
+test "after any long blend, and whenever the night is called, the account says only what happened" {
+  talks = night_of([(each(Record.all), :cut), (each(Record.all), :four_phrases)]).talks
+  for count in 0..=talks.size { expect_a_true_account(talks[..count]) }
 }
