@@ -37,30 +37,32 @@ table new_friends(is_laughing: Bool, variant: Int) -> Str {
 pub fn single_caption(guest: Guest, talks: [Talk]) -> Text {
   tie = guest.tie()
   other = if guest == tie.first { tie.second } else { tie.first }
-  if standing(tie, talks) == :unspoken { return alone(guest) }
+  if standing(tie, talks) == :unspoken { return alone(guest, talks.any(talk => talk.has(guest))) }
   "Quarreled with {other.called}, and has since thought of the perfect reply."
 }
 
-table alone(guest: Guest) -> Str {
-  :mo      => "Took the flowers home, and told the dog to tell him he looked well."
-  :geoff   => "Stacked chairs until he was asked to stop."
-  :priya   => "Went home carrying her shoes, and slept in the sweater."
-  :tom     => "Typed a message, deleted it, and missed his stop."
-  :bev     => "Sang all the way home, leaving gaps for the harmony."
-  :carol   => "Went home and dusted the piano."
-  :juno    => "Logged on at one, just to see who was there."
-  :kit     => "Nearly said hello to somebody. Twice."
-  :winston => "Left early. The ovens go on at four."
-  :dez     => "Drove past the bakery, slowly, with the lights off."
-  :ray     => "Walked home rather than accept a ride in that van."
-  :lenny   => "Drove home with seven empty seats."
-  :walt    => "Thought that one of the ladies looked familiar."
-  :odette  => "Waited by the door a little longer than she needed to."
+table alone(guest: Guest, has_chatted: Bool) -> Str {
+  :mo      | _     => "Took the flowers home, and told the dog to tell him he looked well."
+  :geoff   | _     => "Stacked chairs until he was asked to stop."
+  :priya   | _     => "Went home carrying her shoes, and slept in the sweater."
+  :tom     | _     => "Typed a message, deleted it, and missed his stop."
+  :bev     | _     => "Sang all the way home, leaving gaps for the harmony."
+  :carol   | _     => "Went home and dusted the piano."
+  :juno    | _     => "Logged on at one, just to see who was there."
+  :kit     | false => "Nearly said hello to somebody. Twice."
+  :kit     | true  => "Said hello to somebody, though not to the one who mattered."
+  :winston | _     => "Left early. The ovens go on at four."
+  :dez     | _     => "Drove past the bakery, slowly, with the lights off."
+  :ray     | _     => "Walked home rather than accept a ride in that van."
+  :lenny   | _     => "Drove home with seven empty seats."
+  :walt    | _     => "Thought that one of the ladies looked familiar."
+  :odette  | _     => "Waited by the door a little longer than she needed to."
 }
 
 // What the newlyweds write to the DJ, by how many pairs made up and how many couples left.
 pub table thanks(mended: Int, couples: Int) -> Str {
-  0     | _ => "Lovely music. Everyone went home exactly as they came."
+  0     | 0 => "Lovely music. Everyone went home exactly as they came."
+  0     | _ => "The old feuds are all intact, but we saw new friends leave together."
   1..=2 | _ => "We saw who was talking by the window. That alone was worth the cake."
   3..=4 | _ => "Half the family is speaking again. We may have to get a bigger table."
   5..=6 | _ => "We don’t know what you did, but the holidays are going to be very crowded."
