@@ -90,3 +90,12 @@ test "the booth can be worked from the keyboard" {
   tab.press("?")
   expect tab.is_visible("Back to the floor")
 }
+
+test "holding the pause key a little too long leaves the night paused" {
+  tab = start_night()
+  tab.key_down("p")
+  tab.key_repeat("p")
+  tab.key_up("p")
+  wait(1m)
+  expect time(tab) == "8:00 pm"
+}
