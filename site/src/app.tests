@@ -1,4 +1,5 @@
-import test_tabs { css, open_tab, role, wait }
+import test_tabs { BrowserTab, css, open_tab, role, wait }
+import ./keys
 import ./player { SilentSpeakers, call_it_a_night, dancers, start_night, time }
 
 with test_tabs, Speakers = SilentSpeakers {}
@@ -98,4 +99,23 @@ test "holding the pause key a little too long leaves the night paused" {
   tab.key_up("p")
   wait(1m)
   expect time(tab) == "8:00 pm"
+}
+
+fn controls(tab: BrowserTab) -> List<Text> {
+  tab.texts(css("header button, .tempo, .go, .lengths [aria-pressed=true], dialog h2"))
+    + ["Mute", "Listen in the headphones"].map(
+      label => tab.attribute(label, "aria-pressed") else ""
+    )
+}
+
+test "a key that's held acts once, unless it changes the speed" {
+  key = each(keys.commands).keys
+  tab = start_night()
+  tab.click("Cue Neon Telephone")
+  before = controls(tab)
+  tab.key_down(key)
+  pressed = controls(tab)
+  expect pressed != before
+  tab.key_repeat(key)
+  expect (controls(tab) != pressed) == (key is "[" | "]")
 }
