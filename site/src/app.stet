@@ -24,7 +24,8 @@ view Page() {
   <div
     on.keydown={
       if game.phase == :over { return }
-      if @listener.press(event, keys.commands) is some(shortcut) { keys.run(shortcut) }
+      shortcut = @listener.press(event, keys.commands) else return
+      if not event.repeat or shortcut.repeats() { keys.run(shortcut) }
     }
   >
     if game.phase == :over { <Album/> } else { <Wedding/> }

@@ -16,6 +16,9 @@ pub const commands: List<Command<Shortcut>> = [
   Command { id: :help, label: "How to play", keys: "?" },
 ]
 
+// Holding a key slides the speed along. Any other shortcut would flick back and forth.
+pub fn Shortcut.repeats(self) -> Bool { self is :slower | :faster }
+
 pub fn run(shortcut: Shortcut) {
   match shortcut {
     :slower => nudge(-1)
