@@ -66,3 +66,21 @@ test "what was overheard is kept, and never runs ahead of what's been said" {
   expect tab.texts(css(".notes article p"))[2]
     == "Mo: You still dance like a man putting out a fire."
 }
+
+test "the keyboard can find out who a guest is, and what a record means to them" {
+  tab = start_night()
+  wait(1s)
+  tab.focus(role(:tabpanel))
+  var tips = List<Text>()
+  for _ in 0..3 {
+    tab.press("tab")
+    wait(1s)
+    tips += tab.texts(role(:tooltip))
+  }
+
+  expect tips == [
+    "Mo is the bride's mother",
+    "Geoff is the bride's father",
+    "Mirrorball Heart makes Geoff giddy",
+  ]
+}
