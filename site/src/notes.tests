@@ -84,3 +84,13 @@ test "the keyboard can find out who a guest is, and what a record means to them"
     "Mirrorball Heart makes Geoff giddy",
   ]
 }
+
+test "every tip on the page is on something that the keyboard can reach" {
+  tab = start_night()
+  tab.click("Cue Neon Telephone")
+  wait(1s)
+  expect tab.count(css(`[data-tip]:not(button, [tabindex="0"], .face)`)) == 0
+
+  // The faces in the crate are inside its buttons, and the list of guests repeats each of them.
+  expect tab.count(css(".face[data-tip]")) == 3 and tab.count(css(".memory[data-tip]")) == 3
+}
