@@ -41,7 +41,7 @@ view Pair(tie: Tie) {
 view History(guest: Guest) {
   <div class="history">
     <Portrait guest={guest}/>
-    <strong data-tip="{guest.called} is {guest.role}">
+    <strong tabindex="0" data-tip="{guest.called} is {guest.role}">
       {guest.called}
       if guest.nerve == :shy { " " <small>"shy"</small> }
     </strong>
@@ -53,6 +53,7 @@ view History(guest: Guest) {
           <span
             class="memory"
             role="img"
+            tabindex="0"
             aria-label={meaning}
             data-tip={meaning}
             style.--mood={mood_color(mood)}
