@@ -1,6 +1,6 @@
 import ./dj { blend, begin_blend, night_of, perfect_set, run }
 import ./guests { Tie }
-import ./mixer { Length }
+import ./mixer { Length, slowest }
 import ./talk { standing }
 
 fn summary(night: Night) -> List<Text> {
@@ -46,6 +46,21 @@ test "a clash starts the phrase over" {
   expect night.dancers().has(:mo) and night.dancers().has(:geoff)
   run(edit night, 20)
   expect night.talks.is_empty()
+}
+
+test "a phrase that ends with the blend comes too late for a talk" {
+  // After a clash Mo and Geoff are both up again for just the last 16 beats.
+  var night = night_of([(:foxes, :cut)])
+  begin_blend(edit night, :umbrella, :two_phrases)
+  run(edit night, 4 + 4)
+  night.apply(:set_cued_tempo(slowest(:umbrella)))
+  run(edit night, 3)
+  night.apply(:set_cued_tempo(night.mixer.playing.tempo))
+  run(edit night, 24)
+  expect night.shared_beats(:mo, :geoff) == 15
+  expect night.dancers().has(:mo) and night.dancers().has(:geoff)
+  run(edit night, 1)
+  expect night.mixer.blend is none and standing(:parents, night.talks) == :unspoken
 }
 
 test "sore memories make a quarrel, and there's one more try" {
