@@ -13,6 +13,7 @@ pub type Advice =
   | just_a_cut
   | matched
   | close_enough
+  // Even the four beats of a cut will drift too far.
   | rough_cut
   // The speeds match, but the beats have drifted too far, and are still easing back.
   | out_of_step
