@@ -22,6 +22,10 @@ pub fn dancers(tab: BrowserTab) -> List<Text> { tab.texts(css(".name-tag")) }
 
 pub fn time(tab: BrowserTab) -> Text { tab.texts(css("[role=timer]")).join("") }
 
+pub fn wait_until(tab: BrowserTab, minute: Str) {
+  while time(tab) != minute { wait(100ms) }
+}
+
 pub fn advice(tab: BrowserTab) -> Text { tab.texts(css(".advice")).join("") }
 
 // Cues a record, sets both turntables to one tempo and starts the blend.

@@ -1,0 +1,53 @@
+import test_tabs { BrowserTab, css, wait }
+import ./player { SilentSpeakers, advice, dancers, start_night, time, wait_until }
+import ./speakers { Speakers }
+
+with test_tabs, Speakers = SilentSpeakers {}
+
+// Asks for a cut at 8:05, and waits for the first beat of 8:06.
+fn cut_at_five_past(title: Str) -> BrowserTab {
+  tab = start_night()
+  wait_until(tab, "8:05 pm")
+  for label in ["Cue {title}", "Quick cut"] { tab.click(label) }
+  expect advice(tab) == "A cut works at any speed, but nobody gets to talk."
+  expect tab.count(css(".advice.bad, .beat")) == 0 and tab.count(css(".in-step")) == 1
+  tab.click("Bring it in")
+  while time(tab) == "8:05 pm" {
+    expect dancers(tab) == ["Geoff ’78", "Bev ’78", "Juno ’78"]
+    expect tab.count(css(".turning")) == 1 and tab.count(css(".advice.bad")) == 0
+    wait(100ms)
+  }
+
+  expect tab.texts(css(".turntable h2")) == [title, "Nothing yet"]
+  tab
+}
+
+// Who is on the floor on this beat and on each of the next, at this speed.
+fn floors(tab: BrowserTab, beats: Int, bpm: Int) -> List<Text> {
+  var seen = List<Text>()
+  for _ in 0..beats {
+    seen.push(dancers(tab).join(", "))
+    wait(1m / bpm)
+  }
+
+  seen
+}
+
+test "a cut to a far slower record keeps up the dancer who knows it, and starts the others' count" {
+  tab = cut_at_five_past("Thunder in July")
+  expect tab.texts(css(".tempo")) == ["90.0"]
+  expect floors(tab, 21, 90)
+    == List<Text>.filled(2, "Geoff ’88")
+      + List<Text>.filled(18, "Mo ’88, Geoff ’88, Ray ’88")
+      + ["Mo ’88, Geoff ’88, Kit ’88, Ray ’88"]
+}
+
+test "a pair who are brought to the floor by a cut dance on, and don't talk" {
+  tab = cut_at_five_past("Houseplant")
+  expect tab.texts(css(".tempo")) == ["86.0"]
+  expect floors(tab, 6 + 87, 86)
+    == List<Text>.filled(6, "Bev ’20, Juno ’20")
+      + List<Text>.filled(87, "Bev ’20, Carol ’20, Juno ’20, Dez ’20")
+  tab.click("Overheard")
+  expect tab.has_text(css(".notes"), "Nobody has talked yet.")
+}
