@@ -1,4 +1,4 @@
-import ../rules/mixer { Length }
+import ../rules/mixer { Length, fastest, slowest }
 import ./instruments { Instrument }
 
 // The disco record at 120, with a house record cued. Each has a kick drum on every beat.
@@ -89,6 +89,36 @@ test "a record comes in from its beginning, and goes on without a skip once the 
   }
 
   expect tune == pitches_of(:foxes, :lead, length.beats + 12)
+}
+
+// The notes of a record that's left on by itself.
+fn alone(record: Record, tempo: Int, beats: Int) -> List<List<Note>> {
+  var mixer = Mixer(record), heard = List<List<Note>>()
+  mixer.apply(:set_playing_tempo(tempo))
+  for _ in 0..beats {
+    heard.push(room_notes(mixer))
+    mixer.advance()
+  }
+
+  heard
+}
+
+test "any cut is the rest of one record's bar, and then the other from its top" {
+  (from, to) = (each(Record.all), each(Record.all))
+  if from == to { return }
+  (tempo, next_tempo) = each((slowest(from), fastest(to)), (fastest(from), slowest(to)))
+  expected = alone(from, tempo, 4) + alone(to, next_tempo, 8)
+  for asked_on in 0..4 {
+    var mixer = Mixer(from)
+    mixer.apply(:set_playing_tempo(tempo))
+    mixer.apply(:cue(to))
+    mixer.apply(:set_cued_tempo(next_tempo))
+    for beat, notes in expected {
+      if beat == asked_on { mixer.apply(:start_blend(:cut)) }
+      expect room_notes(mixer) == notes
+      mixer.advance()
+    }
+  }
 }
 
 test "one record fades out as the other fades in, and only one bass line plays at a time" {

@@ -42,6 +42,11 @@ pub fn advise(mixer: Mixer, chosen: Length) -> Advice {
     result.is_warning() == mixer.forecast(chosen).any(drift => drift.abs() > 200)
   }
 
+  // A cut works at any speed.
+  claim if mixer.cued is not none {
+    (result == :just_a_cut) == ((mixer.blend?.length else chosen) == :cut)
+  }
+
   // The DJ is never told to give up on records that can be matched, or to turn a control the wrong
   // way.
   claim if mixer.cued is some(deck) {

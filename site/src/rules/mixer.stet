@@ -1,6 +1,6 @@
 // The two turntables. Time moves here one beat of the playing record at a time.
 import ./records { Record, bar_beats }
-import ./terms { beats_blended, can_be_heard }
+import ./terms { beats_blended, can_be_heard, is_cutting }
 
 // A tempo is in tenths of a beat a minute. A turntable can run up to 10% slow or fast.
 pub fn slowest(record: Record) -> Int { record.bpm * 9 }
@@ -60,6 +60,7 @@ pub const full_level = 4
 pub fn Mixer.level(self, record: Record) -> Int {
   claim 0 <= result <= full_level
   claim (result > 0) == can_be_heard(record, self)
+  claim if record == @playing.record and (@blend is none or is_cutting(self)) { result == 4 }
 
   if @blend is some(blend) and blend.elapsed >= 0 {
     if record == @playing.record { return min(blend.length.beats - blend.elapsed, full_level) }
@@ -112,6 +113,15 @@ pub fn Mixer.advance(edit self) {
     }
   } else {
     @blend is none and @playing == old @playing and @cued == old @cued
+  }
+
+  // A cut waits for the bar to end, and then the new record plays from its top, at its own speed.
+  claim if is_cutting(old self) {
+    if (old @played + 1) % 4 == 0 {
+      old @cued == @playing and @played == 0 and @blend is none
+    } else {
+      @playing == old @playing and @played == old @played + 1 and is_cutting(self)
+    }
   }
 
   @played += 1

@@ -6,7 +6,7 @@ import ./records { Record, phrase_beats }
 import ./stance { Stance, respond }
 import ./talk { Speaker, Talk, nook_count }
 import ./terms {
-  beats_blended, can_be_heard, has_a_try_left, has_free_window, have_spoken, is_between,
+  beats_blended, can_be_heard, has_a_try_left, has_free_window, have_spoken, is_between, is_cutting,
   is_in_history, is_small_talk, is_under_way, responds_to, share_a_guest, shared_floor, stirs,
   takes_part,
 }
@@ -124,6 +124,22 @@ pub type Night {
         and every record: Record {
           can_be_heard(record, @mixer) == can_be_heard(record, old @mixer)
         }
+    }
+  }
+
+  // A cut never makes two records audible together.
+  claim if is_cutting(@mixer) {
+    every record: Record { can_be_heard(record, @mixer) == (record == @mixer.playing.record) }
+  }
+
+  // In a cut nobody talks, and no dancer sits down who knows the record that's playing.
+  claim every method {
+    if is_cutting(old @mixer) {
+      @talks == old @talks and every guest: Guest {
+        if (old @stances)[Int(guest)] is :dancing(_) and is_in_history(@mixer.playing.record, guest) {
+          @stances[Int(guest)] == :dancing(@mixer.playing.record)
+        }
+      }
     }
   }
 

@@ -12,6 +12,9 @@ pub spec fn beats_blended(mixer: Mixer) -> Int {
   if mixer.blend is some(blend) { blend.elapsed } else { -1 }
 }
 
+// Whether the DJ has asked for a cut, and the new record has yet to take over.
+pub spec fn is_cutting(mixer: Mixer) -> Bool { mixer.blend is some(blend) and blend.length == :cut }
+
 pub spec fn is_coming_in(record: Record, mixer: Mixer) -> Bool {
   beats_blended(mixer) >= 0 and mixer.cued is some(deck) and deck.record == record
 }
