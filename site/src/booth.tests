@@ -87,21 +87,18 @@ test "a clash clears the floor, and matching the speeds fills it again" {
   expect dancers(tab).size == 6
 }
 
-test "the advice warns of a cut that will sit dancers down, and of no other" {
+test "the cut that's advised for records out of reach leaves the dancers up" {
+  // Bev and Juno know both records, so only a clash could get them off the floor.
   tab = start_night()
-  tab.click("Quick cut")
-  tab.click("Cue Neon Telephone")
-  expect tab.count(css(".advice.bad")) == 0
-
-  // Bev and Juno know both records, so only the clash can get them off the floor.
   tab.click("Cue Houseplant")
   wait(4s)
   expect dancers(tab) == ["Geoff ’78", "Bev ’78", "Juno ’78"]
-  expect advice(tab) == "Even a cut will clash at these speeds, and dancers may sit."
-  expect tab.count(css(".advice.bad")) == 1
+  expect advice(tab) == "These can’t be matched. Cut, or go by way of another record."
+  tab.click("Quick cut")
+  expect tab.count(css(".advice.bad")) == 0
   tab.click("Bring it in")
   finish_blend(tab)
-  expect not dancers(tab).has("Juno ’20")
+  expect dancers(tab) == ["Bev ’20", "Juno ’20"]
 }
 
 test "speeds that are matched too late aren't good news until the beats are back in step" {

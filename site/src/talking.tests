@@ -1,5 +1,5 @@
 import test_tabs { css, wait }
-import ./player { SilentSpeakers, bring_in, dancers, finish_blend, start_night }
+import ./player { SilentSpeakers, bring_in, dancers, finish_blend, start_night, wait_until }
 import ./speakers { Speakers }
 
 with test_tabs, Speakers = SilentSpeakers {}
@@ -23,6 +23,20 @@ test "a ring closes over a phrase, and then the two step aside and talk" {
     == ["Geoff, giddy And you still stand close enough to get burned."]
   wait(4s)
   expect tab.count(css(".bubble")) == 0
+}
+
+test "a blend from a full floor has Mo and Geoff talking 18 beats in, and they laugh" {
+  tab = start_night()
+  wait_until(tab, "8:05 pm")
+  bring_in(tab, "Neon Telephone", 1180)
+  wait_until(tab, "8:06 pm")
+  wait(17 * 1m / 118)
+  expect tab.count(css(".guest.talking")) == 0
+  wait(1m / 118)
+  expect tab.count(css("[data-guest=mo].talking, [data-guest=geoff].talking")) == 2
+  wait(20s)
+  tab.click("Overheard")
+  expect tab.texts(css(".notes h3")) == ["Mo and Geoff, a good laugh 8:10 pm"]
 }
 
 test "no ring forms between two who have made up, or while one of them is sitting down" {

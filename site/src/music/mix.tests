@@ -123,8 +123,8 @@ test "any cut is the rest of one record's bar, and then the other from its top" 
 
 test "one record fades out as the other fades in, and only one bass line plays at a time" {
   var mixer = cued_at(1200), percents = List<List<Int>>()
-  mixer.apply(:start_blend(:cut))
-  for beat in 0..9 {
+  mixer.apply(:start_blend(:two_phrases))
+  for beat in 0..37 {
     notes = room_notes(mixer)
     if beat >= 3 {
       kicks_now = notes.filter(note => note.instrument == :kick)
@@ -137,7 +137,10 @@ test "one record fades out as the other fades in, and only one bass line plays a
   }
 
   // The faders move by quarters, and the drums of the record that isn't leading are at 60%.
-  expect percents == [[100], [100, 15], [75, 30], [30, 75], [15, 100], [100]]
+  expect percents[..4] == [[100], [100, 15], [100, 30], [100, 45]]
+  expect percents[4..17].all(both => both == [100, 60])
+  expect percents[17..30].all(both => both == [60, 100])
+  expect percents[30..] == [[45, 100], [30, 100], [15, 100], [100]]
 }
 
 test "the headphones have the cued record at its own speed, lined up again at each phrase" {

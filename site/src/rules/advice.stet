@@ -13,8 +13,6 @@ pub type Advice =
   | just_a_cut
   | matched
   | close_enough
-  // Even the four beats of a cut will drift too far.
-  | rough_cut
   // The speeds match, but the beats have drifted too far, and are still easing back.
   | out_of_step
   // No setting of the two turntables would match these records.
@@ -74,12 +72,9 @@ pub fn advise(mixer: Mixer, chosen: Length) -> Advice {
 
   next = mixer.cued else return :nothing_cued
   playing = mixer.playing
-  length = mixer.blend?.length else chosen
-  clash = first_clash(mixer, chosen)
-  if length == :cut {
-    return if clash is none { :just_a_cut } else { :rough_cut }
-  }
+  if (mixer.blend?.length else chosen) == :cut { return :just_a_cut }
 
+  clash = first_clash(mixer, chosen)
   if are_matched(playing.tempo, next.tempo) {
     return if clash is none { :matched } else { :out_of_step }
   }

@@ -34,7 +34,7 @@ test "speeds match if they're within a fifth of a beat a minute" {
 test "some records need both turntables moved, and some can't be reached" {
   expect advise(disco_into(:pineapple, 1100).mixer, :two_phrases) == :clash(3, true, true)
   expect advise(disco_into(:ferry, 1012).mixer, :two_phrases) == :out_of_reach
-  expect advise(disco_into(:ferry, 1012).mixer, :cut) == :rough_cut
+  expect advise(disco_into(:ferry, 1012).mixer, :cut) == :just_a_cut
   expect advise(disco_into(:telephone, 1140).mixer, :cut) == :just_a_cut
 }
 

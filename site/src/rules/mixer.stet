@@ -17,8 +17,9 @@ fn Deck.set_tempo(edit self, tempo: Int) {
   @tempo = tempo.clamp(slowest(@record), fastest(@record))
 }
 
+// `beats` is how long both records play together.
 pub table Length | beats: Int | label: Str {
-  cut            | 4          | "Quick cut"
+  cut            | 0          | "Quick cut"
   two_phrases    | 32         | "2 phrases"
   three_phrases  | 48         | "3 phrases"
   four_phrases   | 64         | "4 phrases"
@@ -41,6 +42,10 @@ pub type Mixer {
   claim if @blend is some(blend) {
     @cued is not none and -bar_beats <= blend.elapsed < blend.length.beats
   }
+  // A blend's bars are in line with the playing record's.
+  claim if @blend is some(blend) { (@played - blend.elapsed) % bar_beats == 0 }
+  // Nothing drifts until the new record has started.
+  claim if @blend is some(blend) and blend.elapsed < 0 { blend.drift == 0 and blend.slip == 0 }
 
 pub fn Mixer.new(record: Record) -> Mixer { Mixer { playing: Deck(record) } }
 
@@ -60,7 +65,11 @@ pub const full_level = 4
 pub fn Mixer.level(self, record: Record) -> Int {
   claim 0 <= result <= full_level
   claim (result > 0) == can_be_heard(record, self)
-  claim if record == @playing.record and (@blend is none or is_cutting(self)) { result == 4 }
+
+  // A cut never makes two records audible together. The one that's playing is at full volume.
+  claim if @blend is none or is_cutting(self) {
+    result == if record == @playing.record { 4 } else { 0 }
+  }
 
   if @blend is some(blend) and blend.elapsed >= 0 {
     if record == @playing.record { return min(blend.length.beats - blend.elapsed, full_level) }
@@ -80,6 +89,11 @@ pub type Move = cue(Record) | set_playing_tempo(Int) | set_cued_tempo(Int) | sta
 
 // Makes one of the DJ's moves. One that makes no sense just now is ignored.
 pub fn Mixer.apply(edit self, move: Move) {
+  // A blend is of the length that the DJ asked for, and can't be changed once it's asked for.
+  claim if @blend is some(now) {
+    if (old self).blend is some(was) { now == was } else { move == :start_blend(now.length) }
+  }
+
   // What the room can hear changes only on a beat.
   claim @played == old @played
   claim @playing.record == old @playing.record and @incoming() == old @incoming()
@@ -155,9 +169,15 @@ fn slip_for(tempo: Int, incoming_tempo: Int, drift: Int) -> Int {
 // The drift at each beat that's still to come in a blend, if nobody touches the speeds. It's for
 // the blend that's under way, or else for one of this length.
 pub fn Mixer.forecast(self, length: Length) -> List<Int> {
+  claim if (@blend?.length else length) == :cut { result.is_empty() }
+
   var future = copy self, drifts = List<Int>()
   future.apply(:start_blend(length))
   while future.blend is not none {
+    invariant if (@blend?.length else length) == :cut {
+      drifts.is_empty() and (future.blend is none or is_cutting(future))
+    }
+
     if future.is_blending() { drifts.push(future.drift()) }
     future.advance()
   }

@@ -18,15 +18,17 @@ test "a record that's only cued can't be heard" {
 test "a blend waits for the bar, crosses the faders and hands over" {
   var mixer = disco_into(:telephone, 1180), levels = List<(Int, Int)>()
   mixer.run(2)
-  mixer.apply(:start_blend(:cut))
-  for _ in 0..7 {
+  mixer.apply(:start_blend(:two_phrases))
+  for _ in 0..35 {
     levels.push((mixer.level(:mirrorball), mixer.level(:telephone)))
     mixer.advance()
   }
 
-  expect levels == [(4, 0), (4, 0), (4, 1), (3, 2), (2, 3), (1, 4), (0, 4)]
+  expect levels[..5] == [(4, 0), (4, 0), (4, 1), (4, 2), (4, 3)]
+  expect levels[5..31].all(both => both == (4, 4))
+  expect levels[31..] == [(3, 4), (2, 4), (1, 4), (0, 4)]
   expect mixer.playing.record == :telephone and mixer.playing.tempo == 1180
-  expect mixer.cued is none and mixer.played == 5
+  expect mixer.cued is none and mixer.played == 33
 }
 
 test "a turntable goes no more than 10% off its record's speed" {
@@ -51,7 +53,7 @@ test "choosing the cued record again keeps its speed" {
 }
 
 test "a record that's 5% slow loses a twentieth of a beat on each beat" {
-  expect disco_into(:telephone, 1121).forecast(:cut) == [0, -50, -100, -150]
+  expect disco_into(:telephone, 1121).forecast(:two_phrases)[..4] == [0, -50, -100, -150]
 }
 
 test "matching the speeds in the middle of a blend brings the beats back together" {

@@ -127,16 +127,12 @@ pub type Night {
     }
   }
 
-  // A cut never makes two records audible together.
-  claim if is_cutting(@mixer) {
-    every record: Record { can_be_heard(record, @mixer) == (record == @mixer.playing.record) }
-  }
-
   // In a cut nobody talks, and no dancer sits down who knows the record that's playing.
   claim every method {
     if is_cutting(old @mixer) {
       @talks == old @talks and every guest: Guest {
-        if (old @stances)[Int(guest)] is :dancing(_) and is_in_history(@mixer.playing.record, guest) {
+        if (old @stances)[Int(guest)] is :dancing(_)
+            and is_in_history(@mixer.playing.record, guest) {
           @stances[Int(guest)] == :dancing(@mixer.playing.record)
         }
       }

@@ -16,7 +16,7 @@ test "two people talk exactly a phrase after the second of them gets up" {
   expect night.talks[0].start == 28 + 2 + 16
 }
 
-test "a quick cut is too short for anyone to talk" {
+test "nobody talks in a quick cut" {
   expect night_of([(:telephone, :cut), (:foxes, :cut), (:mirrorball, :cut)]).talks.is_empty()
 }
 
@@ -97,12 +97,12 @@ test "two guests who have made small talk don't make it again" {
 }
 
 test "the hall has room for three conversations, and a fourth has to wait for a window" {
-  // The blend starts on beat 60. Mo and Geoff are up already, and the other pairs by beat 66.
+  // The blend starts on beat 56. Mo and Geoff are up already, and the other pairs by beat 62.
   var night = night_of([(:thunder, :cut)])
   begin_blend(edit night, :houseplant, :four_phrases)
   run(edit night, 4 + 24)
   expect night.talks_now().map(talk => (talk.first.guest, talk.start, talk.nook))
-    == [(Guest.mo, 76, 0), (Guest.bev, 82, 1), (Guest.juno, 83, 2)]
+    == [(Guest.mo, 72, 0), (Guest.bev, 78, 1), (Guest.juno, 79, 2)]
 
   run(edit night, 23)
   expect night.shared_beats(:dez, :ray) >= 32 and not night.begin_talk(:dez, :ray)

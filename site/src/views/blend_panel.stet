@@ -47,17 +47,15 @@ pub view BlendPanel() {
 
 fn progress(blend: Blend) -> Text {
   if blend.elapsed < 0 { return "In {-blend.elapsed}…" }
-  if blend.length == :cut { return "Cutting" }
   "Phrase {blend.elapsed / phrase_beats + 1} of {blend.length.beats / phrase_beats}"
 }
 
 fn wording(outlook: Advice) -> Text {
   match outlook {
     :nothing_cued => "People talk only while two records are blending."
-    :just_a_cut => "A cut will work at these speeds, but nobody gets to talk."
+    :just_a_cut => "A cut works at any speed, but nobody gets to talk."
     :matched => "The speeds match."
     :close_enough => "Close enough for a blend this long."
-    :rough_cut => "Even a cut will clash at these speeds, and dancers may sit."
     :out_of_step => "The speeds match, but the beats aren’t back in step yet."
     :out_of_reach => "These can’t be matched. Cut, or go by way of another record."
     :clash(_, true, true) => "Too slow. You’ll have to slow the playing record too."
@@ -86,7 +84,8 @@ fn chart_y(drift: Int) -> Int {
 
 // Time runs across, and the line climbs as the next record gets ahead.
 view DriftChart() {
-  beats = game.length.beats
+  // A cut has no beats to plot, so its chart is one empty column.
+  beats = max(game.length.beats, 1)
   drifts = game.night.mixer.forecast(game.length)
   done = max(game.night.mixer.blend?.elapsed else 0, 0)
   step = chart_width / beats
