@@ -1,4 +1,5 @@
 import test_tabs { BrowserTab, css, wait }
+import ./music/synth { Synth }
 import ./player { SilentSpeakers, advice, dancers, start_night, time, wait_until }
 import ./speakers { Speakers }
 
@@ -50,4 +51,35 @@ test "a pair who are brought to the floor by a cut dance on, and don't talk" {
       + List<Text>.filled(87, "Bev ’20, Carol ’20, Juno ’20, Dez ’20")
   tab.click("Overheard")
   expect tab.has_text(css(".notes"), "Nobody has talked yet.")
+}
+
+// Synthesizes the bar before a cut and the beat after it, as the speakers were sent them, but with
+// the new record's notes left out. Returns the peaks on each side of the bar line.
+fn peaks_around_cut() -> (F64, F64) {
+  rate = 8000.0
+  calls = Speakers.play_beat.calls
+  var synth = Synth(rate), block = List.filled(32, F32(0.0)), samples = List<F64>()
+  var seconds = 0.0, bar_line = 0
+  for index, call in calls[calls.size - 5..] {
+    // The sound runs 90 ms behind the page.
+    bar_line = ((seconds + 0.09) * rate).to_int_clamped(0, 100_000)
+    synth.queue_beat(if index < 4 { call.args.notes } else { [] }, call.args.seconds)
+    seconds += call.args.seconds
+    while F64(samples.size) < seconds * rate {
+      synth.fill(edit block)
+      samples += block.chunks(2).map(ears => F64(ears[0]).abs() + F64(ears[1]).abs())
+    }
+  }
+
+  // 80 samples before the line is a hundredth of a second.
+  (loudest(samples[bar_line - 80..bar_line]), loudest(samples[bar_line..]))
+}
+
+fn loudest(samples: [F64]) -> F64 { samples.max() else panic("there are no samples") }
+
+test "the disco record sounds up to the bar line, and nothing of it rings on over the ballad" {
+  _ = cut_at_five_past("Thunder in July")
+  (before, after) = peaks_around_cut()
+  expect before > 0.02
+  expect after == 0.0
 }
