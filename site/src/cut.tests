@@ -1,6 +1,8 @@
 import test_tabs { BrowserTab, css, wait }
 import ./music/synth { Synth }
-import ./player { SilentSpeakers, advice, dancers, start_night, time, wait_until }
+import ./player { SilentSpeakers, advice, dancers, finish_blend, start_night, time, wait_until }
+import ./rules/mixer { fastest, slowest }
+import ./rules/records { Record }
 import ./speakers { Speakers }
 
 with test_tabs, Speakers = SilentSpeakers {}
@@ -82,4 +84,29 @@ test "the disco record sounds up to the bar line, and nothing of it rings on ove
   (before, after) = peaks_around_cut()
   expect before > 0.02
   expect after == 0.0
+}
+
+test "no record rings on after a cut, even one that's sped up while its long notes are sounding" {
+  set_time_limit(2m)
+
+  record = each(Record.all)
+  tab = start_night()
+  tab.click("Quick cut")
+  if record != :mirrorball {
+    for label in ["Cue {record.title}", "Bring it in"] { tab.click(label) }
+    finish_blend(tab)
+  }
+
+  tab.type("Speed of the playing record", "{slowest(record)}")
+  tab.click(if record == :ferry { "Cue Houseplant" } else { "Cue Sunday Ferry" })
+  wait_until(tab, "8:03 pm")
+  tab.type("Speed of the playing record", "{fastest(record)}")
+
+  // The cut is asked for on the bar's last beat, when all of its notes have been sent.
+  wait(10m / slowest(record) + 2 * 10m / fastest(record))
+  tab.click("Bring it in")
+  expect tab.is_visible("In 1…")
+  wait_until(tab, "8:04 pm")
+  (before, after) = peaks_around_cut()
+  expect before > 0.0 and after == 0.0
 }
