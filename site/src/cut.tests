@@ -65,7 +65,8 @@ fn peaks_around_cut() -> (F64, F64) {
   for index, call in calls[calls.size - 5..] {
     // The sound runs 90 ms behind the page.
     bar_line = ((seconds + 0.09) * rate).to_int_clamped(0, 100_000)
-    synth.queue_beat(if index < 4 { call.args.notes } else { [] }, call.args.seconds)
+    notes = if index < 4 { call.args.notes } else { [] }
+    synth.queue_beat(notes, call.args.seconds, cuts_in: call.args.cuts_in)
     seconds += call.args.seconds
     while F64(samples.size) < seconds * rate {
       synth.fill(edit block)

@@ -112,7 +112,9 @@ fn sound_beat() {
   if @is_muted { return }
   decks = @night.mixer
   notes = if @wears_headphones { mix.headphone_notes(decks) } else { mix.room_notes(decks) }
-  Speakers.play_beat(notes, mix.beat_seconds(decks.playing.tempo))
+
+  // A record that starts alone from its top cuts off whatever came before.
+  Speakers.play_beat(notes, mix.beat_seconds(decks.playing.tempo), decks.played == 0)
 }
 
 task pause_when_hidden {

@@ -8,7 +8,7 @@ pub data SilentSpeakers {}
 
 pub SilentSpeakers is Speakers {
   fn switch_on(self) {}
-  fn play_beat(self, _notes: [Note], _seconds: F64) {}
+  fn play_beat(self, _notes: [Note], _seconds: F64, _cuts_in: Bool) {}
   fn hush(self) {}
 }
 

@@ -8,8 +8,9 @@ pub port Speakers {
   // A browser allows sound only after a click or a key press, so this is called in one.
   switch_on()
 
-  // Plays a beat that lasts `seconds`, straight after the one before.
-  play_beat(notes: [Note], seconds: F64)
+  // Plays a beat that lasts `seconds`, straight after the one before. If it `cuts_in`, nothing from
+  // before it rings on once it begins.
+  play_beat(notes: [Note], seconds: F64, cuts_in: Bool)
   hush()
 }
 
@@ -17,11 +18,15 @@ pub data WebAudio {}
 
 pub WebAudio is Speakers {
   fn switch_on(self) { wake() }
-  fn play_beat(self, notes: [Note], seconds: F64) { send(:beat(notes, seconds)) }
+
+  fn play_beat(self, notes: [Note], seconds: F64, cuts_in: Bool) {
+    send(:beat(notes, seconds, cuts_in))
+  }
+
   fn hush(self) { send(:hush) }
 }
 
-type Message = beat(notes: List<Note>, seconds: F64) | hush
+type Message = beat(notes: List<Note>, seconds: F64, cuts_in: Bool) | hush
 
 var context: AudioContext? = none
 
@@ -58,8 +63,8 @@ task run_synth {
     await until @outbox is not none
     match @outbox.take() {
       // Beats that were queued while the device had the sound suspended would all come at once.
-      some(:beat(notes, seconds)) if audio.state == :running => {
-        await synth.run((edit it) => it.queue_beat(notes, seconds))
+      some(:beat(notes, seconds, cuts_in)) if audio.state == :running => {
+        await synth.run((edit it) => it.queue_beat(notes, seconds, cuts_in: cuts_in))
       }
       else => await synth.run((edit it) => it.hush())
     }

@@ -62,6 +62,7 @@ test "the speakers are sent the room's mix, beat for beat, through a blend and o
   expect beats_played() == 41
   for beat, call in Speakers.play_beat.calls {
     expect call.args.notes == mix.room_notes(mixer) and not call.args.notes.is_empty()
+    expect call.args.cuts_in == (beat == 0)
     if beat == 0 {
       mixer.apply(:cue(:telephone))
       mixer.apply(:set_playing_tempo(1200))

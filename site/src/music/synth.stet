@@ -9,6 +9,9 @@ pub type Synth {
   // These count samples. `next_beat` is when the beats that have been queued run out.
   now: Int = 0,
   next_beat: F64 = 0.0,
+  // When a cut is due, and the voices that it will silence.
+  cut_at: F64? = none,
+  outgoing: List<Voice> = [],
   // Scratch space for a block.
   stereo: List<F64> = [],
   echo: List<F64> = [],
@@ -27,10 +30,16 @@ pub fn Synth.new(rate: F64) -> Synth {
 const lead = 0.09
 
 // Plays a beat that lasts `seconds`, straight after the one before. If that's over, or is too far
-// off to keep up with the page, the timing starts afresh.
-pub fn Synth.queue_beat(edit self, notes: [Note], seconds: F64) {
+// off to keep up with the page, the timing starts afresh. If it `cuts_in`, nothing from before it
+// rings on once it begins.
+pub fn Synth.queue_beat(edit self, notes: [Note], seconds: F64, cuts_in: Bool = false) {
   waiting = (@next_beat - F64(@now)) / @rate
   if waiting <= 0.0 or waiting > 3.0 * lead { @next_beat = F64(@now) + lead * @rate }
+  if cuts_in {
+    @cut_at = @next_beat
+    @outgoing.append(replace(edit @voices, []))
+  }
+
   for note in notes {
     delay = (@next_beat + note.start * @rate - F64(@now)).to_int_clamped(0, 10_000_000)
     @voices.push(Voice(note, @rate, delay, @now + delay))
@@ -41,6 +50,7 @@ pub fn Synth.queue_beat(edit self, notes: [Note], seconds: F64) {
 
 pub fn Synth.hush(edit self) {
   for edit voice in @voices { voice.stop() }
+  for edit voice in @outgoing { voice.stop() }
   @next_beat = 0.0
 }
 
@@ -52,12 +62,24 @@ pub fn Synth.fill(edit self, edit block: [F32]) {
   blank(edit @stereo, 2 * frames)
   blank(edit @echo, frames)
   for edit voice in @voices { voice.play(edit @stereo, edit @echo) }
+  for edit voice in @outgoing { voice.play(edit @stereo, edit @echo) }
   @voices.retain(voice => not voice.is_finished())
   for index, edit wall in @walls { wall.reflect(@echo, edit @stereo, index % 2) }
+  if @cut_at is some(at) and at < F64(@now + 2 * frames) { @make_cut() }
 
   // A loud moment is squashed, so it can never go beyond what the speakers take.
   for index, sample in @stereo { block[index] = F32((sample * volume).tanh()) }
   @now += frames
+}
+
+// Ends the old sound, echo and all, with the last whole block before a cut. That block fades out,
+// or there would be a click.
+fn Synth.make_cut(edit self) {
+  size = F64(@stereo.size)
+  for index, edit sample in @stereo { sample *= 1.0 - F64(index) / size }
+  for edit wall in @walls { wall.clear() }
+  @outgoing.clear()
+  @cut_at = none
 }
 
 fn blank(edit samples: List<F64>, size: Size) {
@@ -66,6 +88,11 @@ fn blank(edit samples: List<F64>, size: Size) {
 
 // An echo that comes back again and again, duller each time. A few of them sound like a hall.
 type Wall { samples: List<F64>, at: Int = 0, dulled: F64 = 0.0 }
+
+fn Wall.clear(edit self) {
+  @samples.fill(0.0)
+  @dulled = 0.0
+}
 
 fn Wall.reflect(edit self, echo: [F64], edit stereo: [F64], channel: Int) {
   for index, sample in echo {

@@ -95,6 +95,31 @@ test "hushing stops a long note, and drops those that are still to come" {
   expect loudest(synth.listen(200)) < 0.001
 }
 
+test "a beat that cuts in comes on time and whole, and has nothing of the one before in it" {
+  blocks_between = each(44, 50, 58)
+  [after_organ, after_silence] = [[note(:organ, length: 9.0)][..], []].map(before => {
+    var synth = Synth(test_rate)
+    synth.queue_beat(before, 0.5)
+    var heard = synth.listen(blocks_between)
+    synth.queue_beat([note(:piano)], 0.5, cuts_in: true)
+    heard + synth.listen(100 - blocks_between)
+  }) else panic("there are two")
+
+  bar_line = 720 + 4000
+  expect loudest(after_organ[bar_line - 80..bar_line]) > 0.02
+  expect after_silence.find_where(sample => sample != 0.0) == bar_line
+  expect after_organ[bar_line..] == after_silence[bar_line..]
+}
+
+test "a hush just before a cut stops the old notes too" {
+  var synth = Synth(test_rate)
+  synth.queue_beat([Note { ..note(:kick), start: 0.4 }], 0.5)
+  _ = synth.listen(44)
+  synth.queue_beat([note(:kick)], 0.5, cuts_in: true)
+  synth.hush()
+  expect loudest(synth.listen(50)) == 0.0
+}
+
 test "a pile of notes never overloads the speakers" {
   var synth = Synth(test_rate)
   synth.queue_beat(List.filled(40, note(:brass)), 0.5)
