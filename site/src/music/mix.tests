@@ -92,7 +92,7 @@ test "a record comes in from its beginning, and goes on without a skip once the 
 }
 
 // The notes of a record that's left on by itself.
-fn alone(record: Record, tempo: Int, beats: Int) -> List<List<Note>> {
+pub fn alone(record: Record, tempo: Int, beats: Int) -> List<List<Note>> {
   var mixer = Mixer(record), heard = List<List<Note>>()
   mixer.apply(:set_playing_tempo(tempo))
   for _ in 0..beats {
