@@ -3,7 +3,9 @@ import widgets/shortcuts
 import widgets/tooltips
 import ./game
 import ./keys
+import ./rules/night { Night }
 import ./speakers { Speakers, WebAudio }
+import ./story/notebook { Notebook }
 import ./views/album { Album }
 import ./views/booth { Booth }
 import ./views/crate { Crate }
@@ -17,6 +19,10 @@ with Speakers = WebAudio {}
 
 // Every note goes through the one function that sends none while the page is muted.
 claim never uses Speakers.play_beat except [game.sound_beat]
+
+// Only the night's own clock moves the guests or writes in the notes, so the headphones never do.
+claim never uses Night.advance except [game.keep_time]
+claim never uses Notebook.watch except [game.keep_time]
 
 view Page() {
   var listener = shortcuts.Listener()

@@ -32,7 +32,8 @@ pub fn play() {
 }
 
 pub fn pause() {
-  claim if old @phase == :playing { Speakers.hush called }
+  claim if old @phase == :playing or old @wears_headphones { Speakers.hush called }
+  claim @phase != :playing and not @wears_headphones
 
   if @phase != :playing { return }
   @phase = :paused
@@ -48,6 +49,7 @@ pub fn close_help() { @shows_help = false }
 
 pub fn end_night() {
   claim Speakers.hush called
+  claim not @wears_headphones
 
   @phase = :over
   Speakers.hush()

@@ -3,6 +3,7 @@ import ./music/instruments { Note }
 import ./music/mix
 import ./player { SilentSpeakers, start_night }
 import ./rules/mixer { Mixer }
+import ./rules/records { Record }
 import ./speakers { Speakers }
 
 with test_tabs, Speakers = SilentSpeakers {}
@@ -69,4 +70,99 @@ test "the headphones stay on after Play, and have the room behind the cued recor
     expect notes == mix.headphone_notes(mixer)
     mixer.advance()
   }
+}
+
+type Step =
+  | wear
+  | cue(Record)
+  | speed_up
+  | mute
+  | pause_or_play
+  | leave_tab
+  | read_help
+  | nearly_end
+
+// What a player would expect of the booth. `heard` is how many beats of the cued record have gone
+// by.
+data Booth {
+  is_playing: Bool = false,
+  is_worn: Bool = false,
+  is_muted: Bool = false,
+  cued: Record = :telephone,
+  tempo: Int = 1140,
+  heard: Int = 0,
+}
+
+fn Booth.is_solo(self) -> Bool { @is_worn and not @is_playing and not @is_muted }
+
+fn Booth.follow(edit self, step: Step, tab: BrowserTab) {
+  match step {
+    :wear => {
+      tab.click(headphones)
+      @is_worn = not @is_worn
+    }
+    :cue(record) => if record != :mirrorball {
+      tab.click("Cue {record.title}")
+      if record != @cued { (@cued, @tempo, @heard) = (record, record.bpm * 10, 0) }
+    }
+    :speed_up => {
+      @tempo = @cued.bpm * 11
+      tab.type("Speed of the next record", "{@tempo}")
+    }
+    :mute => {
+      tab.click("Mute")
+      @is_muted = not @is_muted
+    }
+    :pause_or_play => {
+      tab.click(if @is_playing { "Pause" } else { "Play" })
+      (@is_playing, @is_worn) = (not @is_playing, @is_worn and not @is_playing)
+    }
+    :leave_tab => {
+      tab.hide()
+      tab.show()
+      (@is_playing, @is_worn) = (false, false)
+    }
+    :read_help => {
+      tab.click("Show the instructions")
+      tab.press("escape")
+      (@is_playing, @is_worn) = (false, false)
+    }
+    :nearly_end => {
+      for label in ["Call it a night", "Keep playing"] { tab.click(label) }
+      @is_worn = false
+    }
+  }
+
+  if not @is_solo() { @heard = 0 }
+}
+
+// Takes a step, and listens for a second.
+fn Booth.check(edit self, step: Step, tab: BrowserTab) {
+  (was, before) = (copy self, hall(tab))
+  (beats, hushes) = (beats_played(), Speakers.hush.calls.size)
+  @follow(step, tab)
+  wait(1s)
+  heard = heard_since(beats)
+  expect is_worn(tab) == @is_worn
+  expect heard.is_empty() == (@is_muted or not (@is_playing or @is_worn))
+  if not @is_playing { expect hall(tab) == before }
+
+  // Notes that are sounding are cut off when they're no longer wanted.
+  is_over = was.is_solo() and (not @is_solo() or @cued != was.cued)
+  if is_over or (was.is_playing and not @is_playing) { expect Speakers.hush.calls.size > hushes }
+  if @is_solo() {
+    expect heard == mix.alone(@cued, @tempo, @heard + heard.size)[@heard..]
+    expect Speakers.play_beat.calls.last()?.args.seconds == 600.0 / F64(@tempo)
+    @heard += heard.size
+  }
+}
+
+test "whatever the player does, a pause is silent unless the headphones have the cued record" (
+  steps: [Step; 8],
+) {
+  tab = start_night()
+  for label in ["Cue Neon Telephone", "Pause"] { tab.click(label) }
+  var booth = Booth {}
+  booth.check(:wear, tab)
+  for step in steps { booth.check(step, tab) }
 }
