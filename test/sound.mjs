@@ -57,10 +57,22 @@ async function expectToCutOff(page, button) {
   assert(await page.run(isQuiet), `${button} left peaks of ${await page.run("peaks()")}`);
 }
 
+// The ballad is cued, and its first chord is still being held as the headphones come off.
+async function checkHeadphones(page) {
+  await page.click("Pause");
+  await page.waitUntil(isQuiet, "the pause to fall silent");
+  await page.click("Listen in the headphones");
+  await page.waitUntil(isLoud, "the headphones to sound during a pause");
+  await page.click("Listen in the headphones");
+  await listenFor(page, 1.6);
+  assert(await page.run(isQuiet), `the headphones left peaks of ${await page.run("peaks()")}`);
+}
+
 async function checkSound(page) {
   await page.click("Start the night");
   await page.waitUntil(isLoud, "the first record to sound in both ears");
   await page.click("Cue Thunder in July");
+  await checkHeadphones(page);
   await page.click("Quick cut");
   await page.click("Bring it in");
   await page.waitUntil(`document.body.innerText.includes("Nothing yet")`, "the cut to end");

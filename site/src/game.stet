@@ -1,4 +1,5 @@
 // The page's state, and the clock that moves the night along.
+import ./music/instruments { Note }
 import ./music/mix
 import ./rules/mixer { Length, Move }
 import ./rules/night { Night }
@@ -22,11 +23,15 @@ pub var wears_headphones = false
 // The headphones are only for a record that's waiting on the second turntable.
 tested claim not @wears_headphones or @can_blend
 
+// While the night stands still, the headphones have the cued record to themselves.
+live is_previewing = @wears_headphones and @phase != :playing
+
 // A tempo is in tenths of a beat a minute.
 pub live beat_length = 10m / @night.mixer.playing.tempo
 
 pub fn play() {
   if @phase == :over { return }
+  if @is_previewing { Speakers.hush() }
   @phase = :playing
   Speakers.switch_on()
 }
@@ -35,9 +40,9 @@ pub fn pause() {
   claim if old @phase == :playing or old @wears_headphones { Speakers.hush called }
   claim @phase != :playing and not @wears_headphones
 
-  if @phase != :playing { return }
-  @phase = :paused
-  Speakers.hush()
+  if @phase == :playing or @wears_headphones { Speakers.hush() }
+  if @phase == :playing { @phase = :paused }
+  @wears_headphones = false
 }
 
 pub fn open_help() {
@@ -51,8 +56,9 @@ pub fn end_night() {
   claim Speakers.hush called
   claim not @wears_headphones
 
-  @phase = :over
   Speakers.hush()
+  @phase = :over
+  @wears_headphones = false
 }
 
 pub fn start_over() {
@@ -71,7 +77,11 @@ pub fn toggle_mute() {
   if @is_muted { Speakers.hush() }
 }
 
-pub fn toggle_headphones() { @wears_headphones = @can_blend and not @wears_headphones }
+pub fn toggle_headphones() {
+  if @is_previewing { Speakers.hush() }
+  @wears_headphones = @can_blend and not @wears_headphones
+  if @is_previewing { Speakers.switch_on() }
+}
 
 // The DJ can still get ready while the night is paused.
 pub fn make(move: Move) { @night.apply(move) }
@@ -85,9 +95,9 @@ pub live can_blend = @night.mixer.cued is not none and @night.mixer.blend is non
 // Starting a blend also ends a pause.
 pub fn start_blend() {
   if not @can_blend { return }
+  play()
   make(:start_blend(@length))
   @wears_headphones = false
-  play()
 }
 
 task keep_time {
@@ -95,11 +105,10 @@ task keep_time {
 
   var due = Clock.monotonic()
   while not @night.is_over() {
-    sound_beat()
-
-    // Each beat is timed from when the last was due, so that small delays don't add up. After a
-    // long one the night carries on from where it was, and doesn't rush to catch up.
-    due = max(due, Clock.monotonic() - 100ms) + @beat_length
+    decks = @night.mixer
+    notes = if @wears_headphones { mix.headphone_notes(decks) } else { mix.room_notes(decks) }
+    sound_beat(notes, decks.playing.tempo, decks.played)
+    due = beat_after(due, @beat_length)
     await sleep(due - Clock.monotonic())
     @night.advance()
     @notebook.watch(@night)
@@ -108,15 +117,34 @@ task keep_time {
   end_night()
 }
 
-fn sound_beat() {
+task preview_cued_record {
+  run while @is_previewing and not @is_muted
+  restart on @night.mixer.cued?.record
+
+  // The record that was cued before this one may be in the middle of a beat.
+  Speakers.hush()
+  var due = Clock.monotonic(), played = 0
+  while @night.mixer.cued is some(deck) {
+    sound_beat(mix.preview_notes(deck, played), deck.tempo, played)
+    due = beat_after(due, 10m / deck.tempo)
+    await sleep(due - Clock.monotonic())
+    played += 1
+  }
+}
+
+// Each beat is timed from when the last was due, so that small delays don't add up. After a long
+// one the music carries on from where it was, and doesn't rush to catch up.
+fn beat_after(due: MonotonicTime, length: Duration) -> MonotonicTime {
+  max(due, Clock.monotonic() - 100ms) + length
+}
+
+// `played` is how many beats of the record have gone by. At its top, it cuts off what came before.
+fn sound_beat(notes: [Note], tempo: Int, played: Int) {
   claim Speakers.play_beat.calls.size == if old @is_muted { 0 } else { 1 }
 
-  if @is_muted { return }
-  decks = @night.mixer
-  notes = if @wears_headphones { mix.headphone_notes(decks) } else { mix.room_notes(decks) }
-
-  // A record that starts alone from its top cuts off whatever came before.
-  Speakers.play_beat(notes, mix.beat_seconds(decks.playing.tempo), decks.played == 0)
+  if not @is_muted {
+    Speakers.play_beat(notes, mix.beat_seconds(tempo), played == 0)
+  }
 }
 
 task pause_when_hidden {

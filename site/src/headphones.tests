@@ -1,3 +1,4 @@
+import random
 import test_tabs { BrowserTab, css, open_tab, wait }
 import ./music/instruments { Note }
 import ./music/mix
@@ -157,12 +158,26 @@ fn Booth.check(edit self, step: Step, tab: BrowserTab) {
   }
 }
 
-test "whatever the player does, a pause is silent unless the headphones have the cued record" (
-  steps: [Step; 8],
-) {
+test "whatever the player does, a pause is silent unless the headphones have the cued record" {
+  set_time_limit(2m)
+
   tab = start_night()
   for label in ["Cue Neon Telephone", "Pause"] { tab.click(label) }
-  var booth = Booth {}
-  booth.check(:wear, tab)
-  for step in steps { booth.check(step, tab) }
+  var booth = Booth {}, dice = random.new(each(0..3))
+  for _ in 0..40 {
+    // Most steps take the headphones off, so they're usually put back on first.
+    if not booth.is_worn and dice.below(4) > 0 { booth.check(:wear, tab) }
+    record = Record.all[dice.below(Record.all.size)]
+    steps: List<Step> = [
+      :wear,
+      :cue(record),
+      :speed_up,
+      :mute,
+      :pause_or_play,
+      :leave_tab,
+      :read_help,
+      :nearly_end,
+    ]
+    booth.check(steps[dice.below(steps.size)], tab)
+  }
 }

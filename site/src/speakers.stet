@@ -30,8 +30,8 @@ type Message = beat(notes: List<Note>, seconds: F64, cuts_in: Bool) | hush
 
 var context: AudioContext? = none
 
-// While the synthesizer is starting, only the latest message is worth keeping.
-var outbox: Message? = none
+// The messages that the synthesizer has yet to take, oldest first.
+var outbox: List<Message> = []
 
 // This is true if the browser turned out to have no way to make the sound.
 pub var is_broken = false
@@ -46,7 +46,12 @@ action wake() {
   await audio.resume() catch _ { @is_broken = true }
 }
 
-fn send(message: Message) { @outbox = message }
+// While the synthesizer is starting, only the latest message is worth keeping. But a beat mustn't
+// displace a hush, which has to stop what's sounding first.
+fn send(message: Message) {
+  @outbox.retain(earlier => earlier is :hush and message is not :hush)
+  @outbox.push(message)
+}
 
 task run_synth {
   run while @context is not none
@@ -60,10 +65,10 @@ task run_synth {
 
   node.connect(audio.destination)
   loop {
-    await until @outbox is not none
-    match @outbox.take() {
+    await until not @outbox.is_empty()
+    match @outbox.remove(0) {
       // Beats that were queued while the device had the sound suspended would all come at once.
-      some(:beat(notes, seconds, cuts_in)) if audio.state == :running => {
+      :beat(notes, seconds, cuts_in) if audio.state == :running => {
         await synth.run((edit it) => it.queue_beat(notes, seconds, cuts_in: cuts_in))
       }
       else => await synth.run((edit it) => it.hush())

@@ -36,6 +36,12 @@ pub fn headphone_notes(mixer: Mixer) -> List<Note> {
   [room, cued].flat_map(channel => notes_of(channel, mixer.playing.tempo))
 }
 
+// What the DJ hears of a record by itself, once `played` beats of it have gone by.
+pub fn preview_notes(deck: Deck, played: Int) -> List<Note> {
+  from = played * 1000
+  notes_of(Channel { record: deck.record, from, to: from + 1000, gain: 1.0 }, deck.tempo)
+}
+
 fn fader(mixer: Mixer, record: Record) -> F64 { F64(mixer.level(record)) / F64(full_level) }
 
 fn playing_channel(mixer: Mixer) -> Channel {
