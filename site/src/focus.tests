@@ -13,3 +13,31 @@ test "Enter pauses the night, and a second Enter plays it again" {
   wait(3s)
   expect time(tab) == "8:01 pm" and tab.is_focused("Pause")
 }
+
+// "Bring it in" has nothing more to do once it's pressed, and the other two open a dialog.
+const leave_the_focus = ["Bring it in", "Show the instructions", "Call it a night"]
+
+test "every other button keeps the focus when it's pressed, and when the night pauses or plays" {
+  tab = start_night()
+  tab.click("Cue Neon Telephone")
+  tab.focus("Mute")
+  focus = css(":focus")
+  var pressed = 0
+  while tab.count(css(".requests :focus")) == 0 {
+    name = tab.name_of(focus)
+    if tab.count(css("button:focus")) == 1 and not leave_the_focus.has(name) {
+      for key in ["enter", "enter", "p", "p"] {
+        tab.press(key)
+        expect tab.count(css("button:focus")) == 1
+      }
+
+      expect tab.name_of(focus) == name
+      pressed += 1
+    }
+
+    tab.press("tab")
+  }
+
+  // There are two in the top bar, nine in the booth and eleven in the crate.
+  expect pressed == 22
+}
