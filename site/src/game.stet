@@ -45,6 +45,8 @@ pub fn pause() {
   @wears_headphones = false
 }
 
+pub fn toggle_pause() { if @phase == :playing { pause() } else { play() } }
+
 pub fn open_help() {
   pause()
   @shows_help = true

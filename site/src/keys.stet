@@ -26,7 +26,7 @@ pub fn run(shortcut: Shortcut) {
     :longer => game.choose_length(Length.all[(Int(game.length) + 1) % Length.all.size])
     :blend => game.start_blend()
     :headphones => game.toggle_headphones()
-    :pause => if game.phase == :playing { game.pause() } else { game.play() }
+    :pause => game.toggle_pause()
     :mute => game.toggle_mute()
     :help => game.open_help()
   }

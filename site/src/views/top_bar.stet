@@ -32,6 +32,7 @@ action offer_to_end() {
 }
 
 pub view TopBar() {
+  live is_playing = game.phase == :playing
   live is_all_mended = mended_count(game.night.finished_talks()) == Tie.all.size
 
   <header>
@@ -54,11 +55,11 @@ pub view TopBar() {
     <button class="small icon" aria-label="Show the instructions" on.click={game.open_help()}>
       <Icon name={icons.circle_help}/>
     </button>
-    if game.phase == :playing {
-      <button class="small" on.click={game.pause()}><Icon name={icons.pause}/>"Pause"</button>
-    } else {
-      <button class="small primary" on.click={game.play()}><Icon name={icons.play}/>"Play"</button>
-    }
+    // This is one button, so that it keeps the focus as it changes.
+    <button class="small" class.primary={not @is_playing} on.click={game.toggle_pause()}>
+      <Icon name={if @is_playing { icons.pause } else { icons.play }}/>
+      if @is_playing { "Pause" } else { "Play" }
+    </button>
     <button class="small" class.primary={@is_all_mended} on.click={offer_to_end()}>
       "Call it a night"
     </button>
