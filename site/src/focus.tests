@@ -41,3 +41,18 @@ test "every other button keeps the focus when it's pressed, and when the night p
   // There are two in the top bar, nine in the booth and eleven in the crate.
   expect pressed == 22
 }
+
+test "on a phone, the hall covers no control on the way back through the booth" {
+  set_time_limit(2m)
+
+  tab = start_night()
+  tab.set_frame_rate(1)
+  tab.resize(390, 800)
+  tab.click("Cue Neon Telephone")
+  tab.focus("Bring it in")
+
+  while not tab.is_focused("Slow down the playing record") {
+    tab.press("shift+tab")
+    expect not tab.bounding_box(css(":focus")).overlaps(tab.bounding_box(css(".hall")))
+  }
+}
