@@ -56,3 +56,24 @@ test "on a phone, the hall covers no control on the way back through the booth" 
     expect not tab.bounding_box(css(":focus")).overlaps(tab.bounding_box(css(".hall")))
   }
 }
+
+test "wherever the hall is pinned, all that takes the focus is wholly in view, in both directions" {
+  set_time_limit(2m)
+
+  (width, height) = each((320, 660), (390, 800), (700, 660))
+  tab = start_night()
+  tab.set_frame_rate(1)
+  tab.resize(width, height)
+  wait(1s)
+  for label in ["Cue Neon Telephone", "Pause"] { tab.click(label) }
+  tab.focus("Mute")
+  for (key, last) in [("tab", css("strong", text: "Odette")), ("shift+tab", "Mute")] {
+    while not tab.is_focused(last) {
+      tab.press(key)
+      box = tab.bounding_box(css(":focus"))
+      expect not box.overlaps(tab.bounding_box(css(".hall")))
+      expect 0.0 <= box.y and box.y + box.height <= F64(height)
+      expect 0.0 <= box.x and box.x + box.width <= F64(width)
+    }
+  }
+}
