@@ -48,16 +48,23 @@ text { text-anchor: middle; }
 
 /* On a narrow screen the wall is taller, to make room for what's being said. */
 @media (width < 64rem) {
-  .hall { height: calc((100vw - 1rem) * 460 / 960 + var(--headroom, 0rem)); place-items: end center; }
+  :root { --hall-height: calc((100vw - 1rem) * 460 / 960 + var(--headroom, 0rem)); }
+  .hall { height: var(--hall-height); place-items: end center; }
 }
 
 @media (width < 44rem) {
-  .hall { --headroom: 3.5rem; }
+  :root { --headroom: 3.5rem; }
   .place-card { font-size: 15px; }
   .name-tag { font-size: 19px; }
   .name-tag tspan { display: none; }
 }
 
+/* The browser scrolls whatever takes the focus into the room that's left below the pinned hall. */
 @media (width < 44rem) and (height > 40rem) {
   .hall { position: sticky; top: 0; z-index: 1; }
+
+  :root {
+    --room-below-hall: calc(100dvh - var(--hall-height) - 1rem);
+    scroll-padding-block: calc(var(--hall-height) + 0.5rem) 0.5rem;
+  }
 }

@@ -4,5 +4,6 @@
 .notes :global([role=tabpanel]) { margin: 0; padding: 0; overflow: hidden auto; scrollbar-width: thin; }
 
 @media (width < 64rem) {
-  .notes { grid-area: notes; }
+  /* The panel takes the focus, so all of it has to fit below a pinned hall. */
+  .notes { grid-area: notes; max-height: var(--room-below-hall, none); }
 }
