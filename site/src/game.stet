@@ -1,8 +1,10 @@
 // The page's state, and the clock that moves the night along.
+import storage
 import ./music/instruments { Note }
 import ./music/mix
 import ./rules/mixer { Length, Move }
 import ./rules/night { Night }
+import ./saved
 import ./speakers { Speakers }
 import ./story/notebook { Notebook }
 
@@ -11,7 +13,9 @@ pub type Phase = arriving | playing | paused | over
 pub var phase = Phase.arriving
 pub var shows_help = true
 pub var night = Night()
-pub var notebook = Notebook()
+pub var notebook = Notebook(known: saved.memories())
+
+live other_tabs = storage.watch(saved.prefix, on.outside_change: @notebook.learn(saved.memories()))
 
 // How long the next blend is to be.
 pub var length = Length.two_phrases
@@ -45,7 +49,9 @@ pub fn pause() {
   @wears_headphones = false
 }
 
-pub fn toggle_pause() { if @phase == :playing { pause() } else { play() } }
+pub fn toggle_pause() {
+  if @phase == :playing { pause() } else { play() }
+}
 
 pub fn open_help() {
   pause()
@@ -113,7 +119,7 @@ task keep_time {
     due = beat_after(due, @beat_length)
     await sleep(due - Clock.monotonic())
     @night.advance()
-    @notebook.watch(@night)
+    for memory in @notebook.watch(@night) { saved.keep(memory) }
   }
 
   end_night()

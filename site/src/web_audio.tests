@@ -1,5 +1,5 @@
-import test_tabs { css, wait }
-import ./player { dancers, start_night, time }
+import test_tabs { wait }
+import ./player { dancers, start_night }
 
 test "the night starts, pauses and goes on with the browser's own audio" with test_tabs {
   tab = start_night()
@@ -14,17 +14,7 @@ test "the night starts, pauses and goes on with the browser's own audio" with te
   expect tab.is_visible("Mute")
 }
 
-// These can't use a test's own speakers, which a page can't reach while it's being reloaded.
-test "nothing survives a reload" with test_tabs {
-  tab = start_night()
-  tab.set_frame_rate(1)
-  wait(3s)
-  expect tab.count(css(".memory")) == 3 and time(tab) == "8:01 pm"
-  tab.reload()
-  expect tab.is_visible("Start the night")
-  expect tab.count(css(".memory")) == 0 and time(tab) == "8:00 pm"
-}
-
+// This can't use a test's own speakers, which a page can't reach while it's being reloaded.
 test "clicking and typing at random never breaks the page" with test_tabs {
   set_time_limit(2m)
 

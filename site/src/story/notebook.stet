@@ -2,26 +2,39 @@
 import ../rules/guests { Guest }
 import ../rules/night { Night }
 import ../rules/records { Record }
+import ../rules/terms { responds_to }
 
-pub type Notebook {
-  tonight: Set<(Guest, Record)> = Set(),
-  all_nights: Set<(Guest, Record)> = Set(),
-}
+// That a record has a place in a guest's history.
+pub type Memory = (Guest, Record)
+
+pub type Notebook { tonight: Set<Memory> = Set(), all_nights: Set<Memory> = Set() }
   // Nothing that has been learned is forgotten.
   claim every method {
     every memory in old @all_nights { @all_nights.has(memory) }
   }
 
-pub fn Notebook.new() -> Notebook { Notebook {} }
+pub fn Notebook.new(known: [Memory] = []) -> Notebook { Notebook { all_nights: Set.of(known) } }
 
-// Notes down whoever is responding to a record.
-pub fn Notebook.watch(edit self, night: Night) {
-  for guest in Guest.all {
-    record = night.stance(guest).record() else continue
-    if @saw_tonight(guest, record) { continue }
-    @tonight.add((guest, record))
-    @all_nights.add((guest, record))
+// Notes down whoever is responding to a record, and returns those memories.
+pub fn Notebook.watch(edit self, night: Night) -> List<Memory> {
+  claim every guest: Guest {
+    every record: Record {
+      result.has((guest, record)) == responds_to(record, night.stances[Int(guest)])
+    }
   }
+
+  claim every memory in result { @all_nights.has(memory) }
+
+  seen = Guest.all.filter_map(guest => (guest, try night.stance(guest).record()))
+  for memory in seen { @tonight.add(memory) }
+  @learn(seen)
+  seen
+}
+
+pub fn Notebook.learn(edit self, memories: [Memory]) {
+  claim every memory in memories { @all_nights.has(memory) }
+
+  for memory in memories { @all_nights.add(memory) }
 }
 
 pub fn Notebook.saw_tonight(self, guest: Guest, record: Record) -> Bool {
