@@ -4,6 +4,7 @@ import widgets/tooltips
 import ./game
 import ./keys
 import ./rules/night { Night }
+import ./saved
 import ./speakers { Speakers, WebAudio }
 import ./story/notebook { Notebook }
 import ./views/album { Album }
@@ -23,6 +24,11 @@ claim never uses Speakers.play_beat except [game.sound_beat]
 // Only the night's own clock moves the guests or writes in the notes, so the headphones never do.
 claim never uses Night.advance except [game.keep_time]
 claim never uses Notebook.watch except [game.keep_time]
+
+// A memory stays found until the player says yes to forgetting it, in this tab or in another.
+claim before saved.erase() { dialog.confirm returned true }
+claim never uses Storage.set except [saved.keep, saved.erase]
+claim never uses Notebook.forget except [game.offer_to_forget, game.follow_other_tabs]
 
 view Page() {
   var listener = shortcuts.Listener()

@@ -1,5 +1,6 @@
 // The page's state, and the clock that moves the night along.
 import storage
+import widgets/dialog
 import ./music/instruments { Note }
 import ./music/mix
 import ./rules/mixer { Length, Move }
@@ -14,8 +15,6 @@ pub var phase = Phase.arriving
 pub var shows_help = true
 pub var night = Night()
 pub var notebook = Notebook(known: saved.memories())
-
-live other_tabs = storage.watch(saved.prefix, on.outside_change: @notebook.learn(saved.memories()))
 
 // How long the next blend is to be.
 pub var length = Length.two_phrases
@@ -160,4 +159,37 @@ task pause_when_hidden {
     await Window.wait_for(["visibilitychange"])
     if not Window.is_visible() { pause() }
   }
+}
+
+// The latest erasure of the saved notes that this tab knows of.
+var last_erasure = saved.last_erasure()
+
+live other_tabs = storage.watch(saved.prefix, on.outside_change: follow_other_tabs())
+
+fn follow_other_tabs() {
+  erasure = saved.last_erasure()
+  if erasure is not none and erasure != @last_erasure {
+    @last_erasure = erasure
+    @notebook.forget()
+  }
+
+  @notebook.learn(saved.memories())
+}
+
+pub action offer_to_forget() {
+  skip if running
+
+  is_sure = await dialog.confirm(
+    "Forget what you’ve learned?",
+    detail: "Your notes on every record are erased, and a new night begins.",
+    accept: "Forget it all",
+    decline: "Keep my notes",
+    is_destructive: true,
+  )
+  if not is_sure { return }
+  saved.erase()
+  @last_erasure = saved.last_erasure()
+  @notebook.forget()
+  close_help()
+  start_over()
 }

@@ -1,11 +1,12 @@
 // These use the browser's own audio, since a page can't reach a test's speakers while it reloads.
 import test_tabs { BrowserTab, css, open_blank_tab, role, wait }
-import ./player { bring_in, call_it_a_night, finish_blend, start_night, time, wait_until }
+import ./player { bring_in, call_it_a_night, dancers, finish_blend, start_night, time, wait_until }
 import ./rules/guests { mood_of }
 
 with test_tabs
 
 const mo_is_giddy = "Neon Telephone makes Mo giddy"
+const forget = "Forget what I’ve learned"
 
 fn knows(tab: BrowserTab, meaning: Str) -> Bool { tab.is_visible(role(:img, meaning)) }
 
@@ -29,7 +30,7 @@ fn cut_to(tab: BrowserTab, title: Str) {
   for label in ["Cue {title}", "Quick cut", "Bring it in"] { tab.click(label) }
 }
 
-test "a reload in the middle of a talk starts the night afresh, and keeps the notes" {
+test "a reload in the middle of a talk starts afresh, and keeps the notes until they're forgotten" {
   set_time_limit(2m)
 
   tab = start()
@@ -43,6 +44,13 @@ test "a reload in the middle of a talk starts the night afresh, and keeps the no
   expect knows(tab, mo_is_giddy) and counts(tab) == (6, 6)
   tab.click("Overheard")
   expect tab.has_text(css(".notes"), "Nobody has talked yet.")
+
+  for label in ["Show the instructions", forget, "Keep my notes"] { tab.click(label) }
+  reload(tab)
+  expect knows(tab, mo_is_giddy)
+  for label in ["Show the instructions", forget, "Forget it all"] { tab.click(label) }
+  reload(tab)
+  expect not knows(tab, mo_is_giddy) and counts(tab) == (0, 0)
 }
 
 test "a memory is saved on the beat that it's found, and not for being in the headphones" {
@@ -102,7 +110,7 @@ test "with storage that's full or holds nonsense, a night can be played to its p
   if each(true, false) {
     tab.set_storage_full(true)
   } else {
-    for key in ["", "found/", "found/mo/cherry", "found/nobody/ferry", "found/geoff/mirrorball/x"] {
+    for key in ["", "found/", "found/mo/cherry", "found/nobody/ferry", "erased"] {
       tab.store(:local, "our-song/{key}", "\{\"nonsense")
     }
   }
@@ -126,4 +134,65 @@ test "what's been found stays on the page if the storage is spoiled or cleared b
   value: Text? = each(some("nonsense"), none)
   for key in tab.stored_keys(:local) { tab.store(:local, key, value) }
   expect counts(tab) == (3, 3)
+}
+
+test "forgetting is offered only while something is known" {
+  tab = start()
+  tab.click("Show the instructions")
+  expect not tab.is_visible(forget)
+  tab.click("Back to the floor")
+  wait(1s)
+  tab.click("Show the instructions")
+  expect tab.is_visible(forget)
+}
+
+test "declining to forget changes nothing" {
+  tab = start()
+  bring_in(tab, "Neon Telephone", 1200)
+  wait(4s)
+  tab.click("Show the instructions")
+  (screen, keys) = (tab.screen(), tab.stored_keys(:local))
+  tab.click(forget)
+  wait(5s)
+  if each(true, false) { tab.click("Keep my notes") } else { tab.press("escape") }
+  wait(5s)
+  expect tab.screen() == screen and tab.stored_keys(:local) == keys and tab.is_focused(forget)
+}
+
+test "forgetting starts a new night with blank notes, even if the storage is full" {
+  tab = start()
+  tab.store(:local, "another-site", "its own")
+  bring_in(tab, "Neon Telephone", 1200)
+  wait(4s)
+  tab.set_storage_full(each(false, true))
+  for label in ["Show the instructions", forget, "Forget it all"] { tab.click(label) }
+  expect counts(tab) == (0, 0) and time(tab) == "8:00 pm" and dancers(tab).is_empty()
+  expect tab.texts(css(".turntable h2")) == ["Mirrorball Heart", "Nothing yet"]
+  expect tab.texts(css(".signature")) == ["Mo", "Priya", "Kit"]
+  wait(4s)
+  tab.press("p")
+  expect time(tab) == "8:01 pm" and counts(tab) == (3, 3) and tab.is_visible("Play")
+  reload(tab)
+  expect not knows(tab, mo_is_giddy) and tab.stored(:local, "another-site") == "its own"
+}
+
+test "another tab forgets too, and saves only what it finds afterward" {
+  set_time_limit(2m)
+
+  other = start()
+  cut_to(other, "Neon Telephone")
+  finish_blend(other)
+  cut_to(other, "Cherry Cola")
+  finish_blend(other)
+  other.click("Pause")
+
+  tab = start()
+  for label in ["Show the instructions", forget, "Forget it all", "Pause"] { tab.click(label) }
+  wait(1s)
+  expect counts(other) == (0, 0) and other.texts(css(".turntable h2"))[0] == "Cherry Cola"
+  other.click("Play")
+  wait(2s)
+  expect counts(other) == (4, 4)
+  reload(tab)
+  expect counts(tab) == (4, 4) and knows(tab, "Cherry Cola makes Kit tender")
 }

@@ -8,8 +8,8 @@ import ../rules/terms { responds_to }
 pub type Memory = (Guest, Record)
 
 pub type Notebook { tonight: Set<Memory> = Set(), all_nights: Set<Memory> = Set() }
-  // Nothing that has been learned is forgotten.
-  claim every method {
+  // Nothing that has been learned is forgotten by accident.
+  claim every method except [forget] {
     every memory in old @all_nights { @all_nights.has(memory) }
   }
 
@@ -46,3 +46,7 @@ pub fn Notebook.knows(self, guest: Guest, record: Record) -> Bool {
 }
 
 pub fn Notebook.turn_page(edit self) { @tonight = Set() }
+
+pub fn Notebook.is_blank(self) -> Bool { @all_nights.is_empty() }
+
+pub fn Notebook.forget(edit self) { @all_nights = Set() }

@@ -48,6 +48,9 @@ pub view Welcome() {
       <summary>"Keys"</summary>
       <shortcuts.Sheet commands={keys.commands}/>
     </details>
+    if not game.notebook.is_blank() {
+      <button class="small" on.click={game.offer_to_forget()}>"Forget what I’ve learned"</button>
+    }
   </dialog.Dialog>
 }
 
