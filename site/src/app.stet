@@ -21,9 +21,11 @@ with Speakers = WebAudio {}
 // Every note goes through the one function that sends none while the page is muted.
 claim never uses Speakers.play_beat except [game.sound_beat]
 
-// Only the night's own clock moves the guests or writes in the notes, so the headphones never do.
+// Only the night's own clock moves the guests or finds a memory, so the headphones never do.
 claim never uses Night.advance except [game.keep_time]
 claim never uses Notebook.watch except [game.keep_time]
+claim never uses Notebook.learn except [game.keep_time, game.follow_other_tabs]
+claim never uses saved.keep except [game.keep_time]
 
 // A memory stays found until the player says yes to forgetting it, in this tab or in another.
 claim before saved.erase() { dialog.confirm returned true }

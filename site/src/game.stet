@@ -1,4 +1,5 @@
-// The page's state, and the clock that moves the night along.
+// The page's state, the clock that moves the night along, and what keeps the notes in step with
+// those that are saved.
 import storage
 import widgets/dialog
 import ./music/instruments { Note }
