@@ -30,6 +30,29 @@ pub fn night_of(set: [(Record, Length)]) -> Night {
   night
 }
 
+// The first beat of a time such as 8:05.
+pub fn beat_at(hour: Int, minute: Int) -> Int { ((hour - 8) * 60 + minute) * 4 }
+
+pub fn run_until(edit night: Night, beat: Int) {
+  expect night.beat() <= beat
+  run(edit night, beat - night.beat())
+}
+
+pub fn cut_at(edit night: Night, beat: Int, record: Record) {
+  run_until(edit night, beat)
+  night.apply(:cue(record))
+  night.apply(:start_blend(:cut))
+}
+
+// Both turntables are set to `bpm`.
+pub fn blend_at(edit night: Night, beat: Int, record: Record, bpm: Int, length: Length) {
+  run_until(edit night, beat)
+  night.apply(:cue(record))
+  night.apply(:set_playing_tempo(bpm * 10))
+  night.apply(:set_cued_tempo(bpm * 10))
+  night.apply(:start_blend(length))
+}
+
 // A conversation that's made up, for a test that needs no night around it.
 pub fn chat(one: Guest, record: Record, other: Guest, other_record: Record, start: Int) -> Talk {
   first = Speaker { guest: one, record }

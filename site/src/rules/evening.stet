@@ -82,3 +82,11 @@ pub fn Evening.taxi_due(self, guest: Guest) -> Int? {
   if guest != passenger_of(guest.tie()) { return none }
   (arrival_minute(number, guest.tie()) + taxi_minutes) * bar_beats
 }
+
+pub fn Evening.has_come(self, guest: Guest, beat: Int) -> Bool {
+  if @arrival(guest) is some(arrival) { arrival <= beat } else { true }
+}
+
+pub fn Evening.is_taxi_due(self, guest: Guest, beat: Int) -> Bool {
+  @taxi_due(guest) is some(due) and due <= beat
+}

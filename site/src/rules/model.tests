@@ -1,6 +1,7 @@
 // A slow, plain telling of what the guests do, to compare with whole nights. It's given the
 // turntables' state, and reads the tables of guests, but it must call none of the rules' code.
 import random
+import ./evening { Evening, Number, arrival_minute }
 import ./guests { Guest, Mood, Tie, mood_of }
 import ./mixer { Length, Mixer, fastest, slowest }
 import ./night { Night, night_beats }
@@ -11,10 +12,30 @@ import ./records { Record }
 data Person { tune: Record? = none, heard: Int = 0, is_up: Bool = false, danced: Int = 0 }
 data Chat { guests: [Guest; 2], tunes: [Record?; 2], start: Int, window: Int }
 
+// `taxis` has the beat on which each is due, until it goes or is sent away.
 data Room {
   beat: Int = 0,
+  expected: Map<Guest, Int> = Map(),
+  taxis: Map<Guest, Int> = Map(),
+  gone: Map<Guest, Int> = Map(),
   people: List<Person> = List.filled(14, Person {}),
   chats: List<Chat> = [],
+}
+
+fn room_for(evening: Evening) -> Room {
+  var room = Room {}
+  :numbered(number) = evening else return room
+  for tie in Tie.all {
+    for guest in [tie.first, tie.second] {
+      if [Guest.mo, :kit, :priya, :dez, :carol, :lenny, :odette].has(guest) {
+        room.expected[guest] = 4 * arrival_minute(number, tie)
+      } else {
+        room.taxis[guest] = 4 * (arrival_minute(number, tie) + 30)
+      }
+    }
+  }
+
+  room
 }
 
 fn Room.person(self, guest: Guest) -> Person { @people[Int(guest)] }
@@ -80,11 +101,24 @@ fn Room.advance(edit self, decks: Mixer) {
   var tunes: List<Record> = [decks.playing.record]
   if elapsed >= 0 and decks.cued is some(deck) { tunes.push(deck.record) }
 
+  @expected.retain((_, due) => due > @beat)
+  for chat in @chats {
+    if chat.start + 32 == @beat and chat.went_well() {
+      @taxis.retain((guest, _) => not chat.guests.has(guest))
+    }
+  }
+
   current = @current()
   for guest in Guest.all {
     was = @person(guest)
     tune = tunes.last_where(record => mood_of(guest, record) is not none)
-    if tune is none or current.any(chat => chat.guests.has(guest)) {
+    is_talking = current.any(chat => chat.guests.has(guest))
+    if @taxis.get(guest) is some(due) and due <= @beat and tune is none and not is_talking {
+      _ = @taxis.swap_remove(guest)
+      @gone[guest] = @beat
+    }
+
+    if tune is none or is_talking or @expected.has(guest) or @gone.has(guest) {
       @people[Int(guest)] = Person {}
     } else if was.tune is none or drift.abs() > guest.nerve.tolerance {
       @people[Int(guest)] = Person { tune }
@@ -120,14 +154,15 @@ fn improvise(edit night: Night, edit dice: random.Rng) {
   }
 }
 
-fn compare_night(seed: Int) -> Room {
-  var night = Night(), room = Room {}, dice = random.new(seed)
+fn compare_night(seed: Int, evening: Evening = :full_house) -> Room {
+  var night = Night(evening: evening), room = room_for(evening), dice = random.new(seed)
   for _ in 0..night_beats {
     improvise(edit night, edit dice)
     night.advance()
     room.advance(night.mixer)
     expect night.stances.map(stance => (stance.record(), stance is :dancing(_)))
       == room.people.map(person => (person.tune, person.is_up))
+    expect night.departures == Guest.all.map(guest => room.gone.get(guest))
   }
 
   expect room.chats == night.talks.map(talk => Chat {
@@ -152,4 +187,22 @@ test "the model agrees on nights that have small talk, second tries and a full h
   expect rooms.any(
     room => Tie.all.any(tie => not room.is_hopeful(tie) and not room.has_made_up(tie))
   )
+}
+
+test "on every beat of any evening, the guests come and go as the plain model says" (
+  seed: u32,
+  number: Number,
+) {
+  _ = compare_night(seed, evening: :numbered(number))
+}
+
+test "the model agrees on evenings when taxis wait, are sent away, and outlast a quarrel" {
+  rooms = List.filled_by(20, seed => compare_night(seed, evening: :numbered(seed + 1)))
+  expect rooms.sum(room => 7 - room.gone.size - room.taxis.size) >= 20
+
+  // Every taxi is due at a multiple of five minutes.
+  expect rooms.any(room => room.gone.any((_, beat) => beat % 20 != 0))
+  expect rooms.any(room => room.chats.any(chat => {
+    chat.guests.any(guest => room.gone.get(guest) == chat.start + 32)
+  }))
 }

@@ -1,14 +1,15 @@
 // The whole night, a beat at a time. The rules of the game are the claims on `Night`.
+import ./evening { Evening }
 import ./guests { Guest, Tie }
 import ./matchmaker
 import ./mixer { Mixer, Move }
 import ./records { Record, phrase_beats }
 import ./stance { Stance, respond }
-import ./talk { Speaker, Talk, nook_count }
+import ./talk { Speaker, Talk, has_got_on, nook_count }
 import ./terms {
-  beats_blended, can_be_heard, has_a_try_left, has_free_window, have_spoken, is_between, is_cutting,
-  is_in_history, is_small_talk, is_under_way, responds_to, share_a_guest, shared_floor, stirs,
-  takes_part,
+  beats_blended, can_be_heard, has_a_try_left, has_free_window, has_walked_in, have_spoken,
+  is_between, is_cutting, is_in_history, is_small_talk, is_under_way, responds_to, share_a_guest,
+  shared_floor, stirs, takes_part,
 }
 
 // The night runs from eight until midnight, and each bar of music is a minute of it.
@@ -17,15 +18,18 @@ pub const night_beats = 960
 const opening_record = Record.mirrorball
 
 pub type Night {
+  pub readonly evening: Evening,
   pub readonly mixer: Mixer,
   // There's one for each guest, in the order of `Guest.all`.
   pub readonly stances: List<Stance>,
+  // The beat on which each guest went, if they have, in the same order.
+  pub readonly departures: List<Int?>,
   // Who danced through each beat that has gone by.
   pub readonly floors: List<List<Guest>> = [],
   // Every conversation so far, oldest first.
   pub readonly talks: List<Talk> = [],
 }
-  claim @stances.size == Guest.all.size
+  claim @stances.size == Guest.all.size and @departures.size == Guest.all.size
 
   // Guests respond only to tunes that are audible and that figure in their own histories.
   claim every guest: Guest {
@@ -139,8 +143,13 @@ pub type Night {
     }
   }
 
-pub fn Night.new() -> Night {
-  Night { mixer: Mixer(opening_record), stances: List.filled(Guest.all.size, Stance.idle) }
+pub fn Night.new(evening: Evening = :full_house) -> Night {
+  Night {
+    evening,
+    mixer: Mixer(opening_record),
+    stances: List.filled(Guest.all.size, Stance.idle),
+    departures: List<Int?>.filled(Guest.all.size, none),
+  }
 }
 
 pub fn Night.beat(self) -> Int { @floors.size }
@@ -148,6 +157,14 @@ pub fn Night.beat(self) -> Int { @floors.size }
 pub fn Night.is_over(self) -> Bool { @beat() >= night_beats }
 
 pub fn Night.stance(self, guest: Guest) -> Stance { @stances[Int(guest)] }
+
+pub fn Night.has_come(self, guest: Guest) -> Bool { @evening.has_come(guest, @beat()) }
+
+pub fn Night.departure(self, guest: Guest) -> Int? { @departures[Int(guest)] }
+
+pub fn Night.is_in_hall(self, guest: Guest) -> Bool {
+  @has_come(guest) and @departure(guest) is none
+}
 
 pub fn Night.dancers(self) -> List<Guest> {
   claim every guest: Guest { result.has(guest) == (@stances[Int(guest)] is :dancing(_)) }
@@ -220,9 +237,10 @@ pub fn Night.advance(edit self) {
     }
   }
 
-  // Everyone who isn't talking responds to the record that stirs them.
+  // Everyone in the hall who isn't talking responds to the record that stirs them.
   claim every guest: Guest {
-    @talks.any(talk => takes_part(guest, talk) and is_under_way(talk, @floors.size))
+    not @is_present(guest)
+      or @talks.any(talk => takes_part(guest, talk) and is_under_way(talk, @floors.size))
       or every record: Record {
         responds_to(record, @stances[Int(guest)]) == stirs(record, guest, @mixer)
       }
@@ -238,7 +256,8 @@ fn Night.play_beat(edit self) {
   claim @floors == old @floors + [old @dancers()]
   claim @talks == old @talks
   claim every guest: Guest {
-    @talks.any(talk => takes_part(guest, talk) and is_under_way(talk, @floors.size))
+    not @is_present(guest)
+      or @talks.any(talk => takes_part(guest, talk) and is_under_way(talk, @floors.size))
       or every record: Record {
         responds_to(record, @stances[Int(guest)]) == stirs(record, guest, @mixer)
       }
@@ -249,9 +268,24 @@ fn Night.play_beat(edit self) {
     Guest.all.map(guest => @talks.any(talk => talk.has(guest) and talk.is_on_at(@beat() + 1)))
   @floors.push(@dancers())
   @mixer.advance()
+  beat = @floors.size
   @stances = Guest.all.map(guest => {
-    if is_busy[Int(guest)] { Stance.idle } else { respond(guest, @stances[Int(guest)], @mixer) }
+    is_away = not @evening.has_come(guest, beat) or @departures[Int(guest)] is not none
+    if is_away or is_busy[Int(guest)] { return Stance.idle }
+    respond(guest, @stances[Int(guest)], @mixer)
   })
+
+  // A taxi waits for a song or a conversation, and one that went well sends it away.
+  @departures = Guest.all.map(guest => {
+    if @departures[Int(guest)] is some(went) { return some(went) }
+    if not @evening.is_taxi_due(guest, beat) { return none }
+    is_held = is_busy[Int(guest)] or @stances[Int(guest)] is not :idle
+    if is_held or has_got_on(guest, @talks) { none } else { some(beat) }
+  })
+}
+
+spec fn Night.is_present(self, guest: Guest) -> Bool {
+  has_walked_in(guest, @evening, @floors.size) and @departures[Int(guest)] is none
 }
 
 spec fn Night.can_talk(self, one: Guest, other: Guest) -> Bool {

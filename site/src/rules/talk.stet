@@ -50,6 +50,11 @@ pub fn Talk.tie(self) -> Tie? {
   tie_between(@first.guest, @second.guest)
 }
 
+// Whether a guest has had a conversation that wasn't a quarrel.
+pub fn has_got_on(guest: Guest, talks: [Talk]) -> Bool {
+  talks.any(talk => talk.has(guest) and talk.is_warm())
+}
+
 // How things stand between two guests who have unfinished business. They get two tries.
 pub type Standing = unspoken | quarreled | broken | mended
 

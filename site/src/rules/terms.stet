@@ -1,6 +1,7 @@
 // The words that the claims are written in, spelled out from the brief and README.md. They read the
-// tables of moods and ties, but none of the code's helpers or constants, so that a slip in one of
-// those can't change a claim as well. Keep it that way, however alike the two look.
+// tables of moods, ties and running orders, but none of the code's helpers or constants, so that a
+// slip in one of those can't change a claim as well. Keep it that way, however alike the two look.
+import ./evening { Evening, arrival_minute }
 import ./guests { Guest, Mood, Tie, mood_of }
 import ./mixer { Mixer }
 import ./records { Record }
@@ -100,4 +101,19 @@ pub spec fn are_a_pair(one: Guest, other: Guest) -> Bool {
   any tie: Tie {
     (one == tie.first and other == tie.second) or (one == tie.second and other == tie.first)
   }
+}
+
+pub spec fn is_passenger(guest: Guest) -> Bool {
+  guest is :geoff | :juno | :tom | :winston | :bev | :ray | :walt
+}
+
+// Whether a guest's pair were given a time that's at least `minutes` before this beat.
+spec fn is_past_time(guest: Guest, evening: Evening, minutes: Int, beat: Int) -> Bool {
+  evening is :numbered(number) and any tie: Tie {
+    (guest == tie.first or guest == tie.second) and 4 * (arrival_minute(number, tie) + minutes) <= beat
+  }
+}
+
+pub spec fn has_walked_in(guest: Guest, evening: Evening, beat: Int) -> Bool {
+  evening is :full_house or is_passenger(guest) or is_past_time(guest, evening, 0, beat)
 }
