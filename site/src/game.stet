@@ -1,9 +1,11 @@
 // The page's state, the clock that moves the night along, and what keeps the notes in step with
 // those that are saved.
+import router
 import storage
 import widgets/dialog
 import ./music/instruments { Note }
 import ./music/mix
+import ./rules/evening { Evening, evening_named }
 import ./rules/mixer { Length, Move }
 import ./rules/night { Night }
 import ./saved
@@ -14,7 +16,7 @@ pub type Phase = arriving | playing | paused | over
 
 pub var phase = Phase.arriving
 pub var shows_help = true
-pub var night = Night()
+pub var night = Night(evening: evening_named(router.query("evening") else ""))
 pub var notebook = Notebook(known: saved.memories())
 
 // How long the next blend is to be.
@@ -69,8 +71,14 @@ pub fn end_night() {
   @wears_headphones = false
 }
 
-pub fn start_over() {
-  @night = Night()
+pub fn start_over(evening: Evening) {
+  @night = Night(evening: evening)
+  if evening is :numbered(number) {
+    router.replace("/?evening={number}")
+  } else {
+    router.replace("/")
+  }
+
   @notebook.turn_page()
   @length = :two_phrases
   @wears_headphones = false
@@ -192,5 +200,22 @@ pub action offer_to_forget() {
   @last_erasure = saved.last_erasure()
   @notebook.forget()
   close_help()
-  start_over()
+  start_over(@night.evening)
+}
+
+pub action offer_to_start(evening: Evening) {
+  skip if running
+
+  if @phase != :arriving {
+    is_sure = await dialog.confirm(
+      "Start {evening.title()}?",
+      detail: "The night that’s under way ends here. You keep your notes.",
+      accept: "Start it",
+      decline: "Keep this night",
+    )
+    if not is_sure { return }
+  }
+
+  close_help()
+  start_over(evening)
 }

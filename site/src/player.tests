@@ -18,6 +18,13 @@ pub fn start_night() -> BrowserTab {
   tab
 }
 
+pub fn start_evening(number: Int = 1) -> BrowserTab {
+  tab = open_tab("/?evening={number}")
+  tab.set_frame_rate(1)
+  tab.click("Start the night")
+  tab
+}
+
 pub fn dancers(tab: BrowserTab) -> List<Text> { tab.texts(css(".name-tag")) }
 
 pub fn time(tab: BrowserTab) -> Text { tab.texts(css("[role=timer]")).join("") }

@@ -196,3 +196,17 @@ test "another tab forgets too, and saves only what it finds afterward" {
   reload(tab)
   expect counts(tab) == (4, 4) and knows(tab, "Cherry Cola makes Kit tender")
 }
+
+test "a reload starts the evening that was chosen afresh" {
+  set_time_limit(2m)
+
+  tab = open_blank_tab()
+  tab.set_frame_rate(1)
+  tab.visit("/")
+  tab.type("Evening", "Evening 99")
+  tab.click("Start the night")
+  wait_until(tab, "8:01 pm")
+  reload(tab)
+  expect tab.texts(css(".evening")) == ["Evening 99"] and time(tab) == "8:00 pm"
+  expect counts(tab) == (3, 3)
+}

@@ -110,7 +110,8 @@ pub spec fn is_passenger(guest: Guest) -> Bool {
 // Whether a guest's pair were given a time that's at least `minutes` before this beat.
 spec fn is_past_time(guest: Guest, evening: Evening, minutes: Int, beat: Int) -> Bool {
   evening is :numbered(number) and any tie: Tie {
-    (guest == tie.first or guest == tie.second) and 4 * (arrival_minute(number, tie) + minutes) <= beat
+    (guest == tie.first or guest == tie.second)
+      and 4 * (arrival_minute(number, tie) + minutes) <= beat
   }
 }
 

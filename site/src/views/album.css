@@ -1,4 +1,5 @@
 .album { max-width: 72rem; margin: 0 auto; padding: 2rem 1rem 3rem; text-align: center; }
+.evening { margin: 0; font: italic 1.15rem var(--font-heading); color: var(--dim); }
 .score { margin: 0; font-size: 0.85rem; font-weight: 600; letter-spacing: 0.08em; text-transform: uppercase; color: var(--gold); }
 h1 { margin: 0.2rem 0; outline: none; font: italic clamp(2rem, 6vw, 3.2rem)/1.15 var(--font-heading); color: #ffc9df; }
 h2 { margin: 2.5rem 0 0; font: italic 1.6rem var(--font-heading); color: var(--dim); }
@@ -26,6 +27,7 @@ figcaption small { display: block; margin-top: 0.4rem; font-size: 0.7rem; line-h
 .stars { stroke: #fff; stroke-width: 1.5; stroke-linecap: round; }
 .wheels { stroke: #120c1c; stroke-width: 19; stroke-linecap: round; }
 
+footer .row { justify-content: center; }
 footer { display: grid; justify-items: center; gap: 0.5rem; margin-top: 2.5rem; color: var(--dim); }
 
 @media (prefers-reduced-motion: no-preference) {

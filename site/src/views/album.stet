@@ -11,13 +11,14 @@ import ./looks { look_of }
 import ./top_bar { time_at }
 
 pub view Album() {
-  talks = game.night.talks
+  (evening, talks) = (game.night.evening, game.night.talks)
   couples = leaving.couples(talks).sorted_by(talk => talk.start)
   singles = leaving.singles(couples)
   mended = mended_count(talks)
 
   <main class="album" on.mount={Window.scroll("html", 0, 0)}>
     <header>
+      <p class="evening">{evening.title()}</p>
       <p class="score">"{time_at(game.night.beat())} · {mended} of {Tie.all.size} pairs made up"</p>
       <h1 tabindex="-1" autofocus>"Who left with whom"</h1>
       <p class="thanks">"“{captions.thanks(mended, couples.size)}” " <span>"Nell & Idris"</span></p>
@@ -34,10 +35,16 @@ pub view Album() {
       </div>
     }
     <footer>
-      <button class="primary" on.click={game.start_over()}>
-        <Icon name={icons.rotate_ccw}/>
-        "Play the night again"
-      </button>
+      <div class="row">
+        <button class="primary" on.click={game.start_over(evening)}>
+          <Icon name={icons.rotate_ccw}/>
+          "Play the night again"
+        </button>
+        <button on.click={game.start_over(evening.next())}>
+          "Next evening"
+          <Icon name={icons.arrow_right}/>
+        </button>
+      </div>
       <small>"You’ll remember what you’ve learned about each record."</small>
     </footer>
   </main>

@@ -36,7 +36,10 @@ pub view TopBar() {
   live is_all_mended = mended_count(game.night.finished_talks()) == Tie.all.size
 
   <header>
-    <h1>"They’re Playing Our Song"</h1>
+    <hgroup>
+      <h1>"They’re Playing Our Song"</h1>
+      <p class="evening">{game.night.evening.title()}</p>
+    </hgroup>
     <p role="timer">{time_at(game.night.beat())}</p>
     if speakers.is_broken {
       <small role="status">

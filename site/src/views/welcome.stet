@@ -3,11 +3,26 @@ import widgets/dialog
 import widgets/shortcuts
 import ../game
 import ../keys
+import ../rules/evening { evenings }
 import ../rules/guests { Guest, Mood }
 import ./figure { Portrait }
 import ./moods { mood_color }
 
 pub view Welcome() {
+  // This is a position in `evenings`. Nothing comes of it until a button is pressed, so the
+  // keyboard can run down the list.
+  var choice = evenings.find(game.night.evening) else panic("every evening is listed")
+  live is_under_way = game.phase != :arriving
+
+  fn go_to_floor() {
+    if @is_under_way or evenings[@choice] == game.night.evening {
+      game.close_help()
+      game.play()
+    } else {
+      game.offer_to_start(evenings[@choice])
+    }
+  }
+
   <dialog.Dialog class="welcome" aria-label="How to play" on.close={game.close_help()}>
     <h2>"They’re Playing Our Song"</h2>
     <p class="letter">
@@ -31,15 +46,21 @@ pub view Welcome() {
     <p class="hint">
       "They talk in the mood that their record stirred. Someone sore will quarrel, unless the other is feeling tender."
     </p>
-    <button
-      class="primary"
-      autofocus
-      on.click={
-        game.close_help()
-        game.play()
+    <div class="choice">
+      <select aria-label="Evening" value={edit @choice}>
+        for index, evening in evenings key index {
+          <option value={index}>{evening.title()}</option>
+        }
+      </select>
+      if @is_under_way {
+        <button on.click={game.offer_to_start(evenings[@choice])}>"Start a new night"</button>
       }
-    >
-      if game.phase == :arriving { "Start the night" } else { "Back to the floor" }
+    </div>
+    <p class="hint">
+      "In a numbered evening one of each pair comes late, and the other’s taxi is due 30 minutes later. It waits only while they’re talking or one of their records is playing. Any talk that isn’t a quarrel sends it away."
+    </p>
+    <button class="primary" autofocus on.click={go_to_floor()}>
+      if @is_under_way { "Back to the floor" } else { "Start the night" }
     </button>
     <p class="hint">
       "A night takes about nine minutes, with sound. Pause whenever you need to think."
