@@ -69,18 +69,20 @@ const timetable: List<List<Int>> = List.filled_by(last_number, index => deal_min
 
 pub fn arrival_minute(number: Number, tie: Tie) -> Int { timetable[number - 1][Int(tie)] }
 
+// The beat on which a pair's latecomer joins the other. Full house has no such times.
+pub fn Evening.meeting(self, tie: Tie) -> Int? {
+  if self is :numbered(number) { arrival_minute(number, tie) * bar_beats } else { none }
+}
+
 // The beat on which a guest walks in, if they're a latecomer.
 pub fn Evening.arrival(self, guest: Guest) -> Int? {
-  :numbered(number) = self else return none
-  if guest == passenger_of(guest.tie()) { return none }
-  arrival_minute(number, guest.tie()) * bar_beats
+  if guest == passenger_of(guest.tie()) { none } else { @meeting(guest.tie()) }
 }
 
 // The beat on which a guest's taxi is due, if they have one.
 pub fn Evening.taxi_due(self, guest: Guest) -> Int? {
-  :numbered(number) = self else return none
   if guest != passenger_of(guest.tie()) { return none }
-  (arrival_minute(number, guest.tie()) + taxi_minutes) * bar_beats
+  (try @meeting(guest.tie())) + taxi_minutes * bar_beats
 }
 
 pub fn Evening.has_come(self, guest: Guest, beat: Int) -> Bool {

@@ -115,7 +115,7 @@ table remedy(tie: Tie) -> (Record, Record, Int) {
 }
 
 fn arrival_of(tie: Tie, night: Night) -> Int {
-  night.evening.arrival(tie.first) else night.evening.arrival(tie.second) else 0
+  night.evening.meeting(tie) else panic("an evening has a time for each pair")
 }
 
 test "in every evening all seven pairs can make up, with nobody going early" {

@@ -1,9 +1,11 @@
 // The notes that guests leave at the booth. None of them gives a record's whole title.
+import ../rules/evening { Evening }
 import ../rules/guests { Guest, mood_of }
+import ../rules/night { Night }
 import ../rules/records { Record, phrase_beats }
 import ./notebook { Notebook }
 
-// `phrase` is how far into the night it arrives.
+// `phrase` is how far into the night it arrives, in Full house.
 pub data Request { phrase: Int, guest: Guest, record: Record, words: Text }
 
 // Someone who's sore about a record is asking you not to play it.
@@ -39,20 +41,24 @@ const requests: List<Request> = [
   note(40, :mo, :foxes, "The one with the pointy ears on the cover. I’ll cry. Do it anyway"),
 ]
 
-// The requests that have arrived by this beat and whose writers haven't heard their record tonight,
-// newest first.
-pub fn waiting(beat: Int, notebook: Notebook) -> List<Request> {
-  requests.reversed().filter(request => {
-    request.phrase * phrase_beats <= beat
+// In an evening, a pair hand in all of theirs when the latecomer arrives.
+fn Request.handed_in(self, evening: Evening) -> Int {
+  evening.meeting(@guest.tie()) else (@phrase * phrase_beats)
+}
+
+// The requests that have arrived, and whose writers are still here and haven't heard their record
+// tonight, newest first.
+pub fn waiting(night: Night, notebook: Notebook) -> List<Request> {
+  pile = requests.reversed().filter(request => {
+    request.handed_in(night.evening) <= night.beat()
+      and night.departure(request.guest) is none
       and not notebook.saw_tonight(request.guest, request.record)
   })
+
+  pile.sorted_by(request => -request.handed_in(night.evening))
 }
 
 test "every request is for a record in its writer's history, and everyone writes one" {
   expect requests.all(request => request.guest.remembers(request.record))
   expect Guest.all.all(guest => requests.any(request => request.guest == guest))
-}
-
-test "a request arrives on the first beat of its phrase" {
-  expect [0, 63, 64, 639, 640].map(beat => waiting(beat, Notebook()).size) == [3, 3, 5, 21, 23]
 }

@@ -4,7 +4,7 @@ import ../story/requests { Request, waiting }
 import ./figure { Portrait }
 
 pub view Napkins() {
-  live pile = waiting(game.night.beat(), game.notebook)
+  live pile = waiting(game.night, game.notebook)
 
   <section class="requests" aria-label="Requests">
     <h2>"Requests " <small>{@pile.size}</small></h2>
