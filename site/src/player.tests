@@ -44,6 +44,10 @@ pub fn bring_in(tab: BrowserTab, title: Str, tempo: Int, length: Str = "2 phrase
   tab.click("Bring it in")
 }
 
+pub fn cut_to(tab: BrowserTab, title: Str) {
+  for label in ["Cue {title}", "Quick cut", "Bring it in"] { tab.click(label) }
+}
+
 pub fn finish_blend(tab: BrowserTab) {
   while not tab.is_visible(css("h2", text: "Nothing yet")) { wait(2s) }
 }

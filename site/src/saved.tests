@@ -1,6 +1,6 @@
 // These use the browser's own audio, since a page can't reach a test's speakers while it reloads.
 import test_tabs { BrowserTab, css, open_blank_tab, role, wait }
-import ./player { bring_in, call_it_a_night, dancers, finish_blend, start_night, time, wait_until }
+import ./player { bring_in, call_it_a_night, cut_to, dancers, finish_blend, start_night, time, wait_until }
 import ./rules/guests { mood_of }
 
 with test_tabs
@@ -24,10 +24,6 @@ fn start() -> BrowserTab {
 fn reload(tab: BrowserTab) {
   tab.reload()
   tab.press("escape")
-}
-
-fn cut_to(tab: BrowserTab, title: Str) {
-  for label in ["Cue {title}", "Quick cut", "Bring it in"] { tab.click(label) }
 }
 
 test "a reload in the middle of a talk starts afresh, and keeps the notes until they're forgotten" {

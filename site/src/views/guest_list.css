@@ -7,9 +7,14 @@ ul { margin: 0; padding: 0; list-style: none; }
 .quarreled .standing { color: var(--gold); }
 .broken .standing { color: #ffa3ac; }
 
-.history { --portrait: 2.2rem; display: grid; grid-template-columns: auto 1fr; gap: 0.1rem 0.4rem; align-items: center; font-size: 0.82rem; line-height: 1.1; }
+.history { --portrait: 2.2rem; display: grid; grid-template-columns: auto 1fr; gap: 0.1rem 0.4rem; align-items: center; align-content: start; font-size: 0.82rem; line-height: 1.1; }
 .history > :global(.portrait) { grid-row: span 2; }
 .history small { font-size: 0.72rem; font-weight: 400; font-style: italic; color: var(--gold); }
+
+.timing { grid-column: 1 / -1; margin-top: 0.2rem; font-size: 0.74rem; line-height: 1.3; }
+.waiting { color: var(--gold); }
+.sent_away { color: #7ff0b8; }
+.gone { color: #ffa3ac; }
 
 .memories { display: flex; gap: 0.55rem; }
 .memory, .unknown { position: relative; display: grid; flex: none; place-items: center; width: 1.55rem; height: 1.55rem; }

@@ -2,11 +2,13 @@
 import ../game
 import ../rules/guests { Guest, Tie, mood_of }
 import ../rules/records { Record }
-import ../rules/talk { Standing, standing }
+import ../rules/talk { Standing }
+import ../rules/taxis { Taxi, by_urgency, prospects, taxi_of }
 import ../story/gossip { gossip_about }
 import ./figure { Portrait }
 import ./moods { mood_color }
 import ./sleeve { Sleeve }
+import ./top_bar { time_at }
 
 table standing_label(state: Standing) -> Str? {
   :unspoken  => none
@@ -15,9 +17,15 @@ table standing_label(state: Standing) -> Str? {
   :mended    => "Talked at last"
 }
 
+table taxi_label(taxi: Taxi) -> Str? {
+  :booked    => none
+  :waiting   => "waiting"
+  :sent_away => "sent away"
+  :gone      => "gone"
+}
+
 pub view GuestList() {
-  // Those who can still be helped come first.
-  live ties = Tie.all.sorted_by(tie => not standing(tie, game.night.finished_talks()).is_open())
+  live ties = by_urgency(game.night)
 
   <ul>
     for tie in @ties { <Pair tie={tie}/> }
@@ -25,8 +33,7 @@ pub view GuestList() {
 }
 
 view Pair(tie: Tie) {
-  // A conversation that's still going on isn't given away.
-  live state = standing(tie, game.night.finished_talks())
+  live state = prospects(tie, game.night)
 
   <li class="pair {@state.name}" data-tie={tie.name}>
     <History guest={tie.first}/>
@@ -66,5 +73,21 @@ view History(guest: Guest) {
         }
       }
     </div>
+    <Timing guest={guest}/>
   </div>
+}
+
+view Timing(guest: Guest) {
+  live evening = game.night.evening
+  live taxi = taxi_of(guest, game.night)
+
+  if @evening.arrival(guest) is some(beat) {
+    <span class="timing">"{if game.night.has_come(guest) { "Came" } else { "Comes" }} at {time_at(beat)}"</span>
+  }
+  if @evening.taxi_due(guest) is some(beat) and @taxi is some(taxi) {
+    <span class="timing">
+      "Taxi {time_at(beat)}"
+      if taxi_label(taxi) is some(label) { ", " <b class={taxi.name}>{label}</b> }
+    </span>
+  }
 }

@@ -1,0 +1,26 @@
+// What the DJ is told of the taxis. A conversation that's still going on is never given away.
+import ./evening { passenger_of }
+import ./guests { Guest, Tie }
+import ./night { Night }
+import ./talk { Standing, has_got_on, standing }
+
+pub type Taxi = booked | waiting | sent_away | gone
+
+// What has become of a guest's taxi, if they have one.
+pub fn taxi_of(guest: Guest, night: Night) -> Taxi? {
+  due = try night.evening.taxi_due(guest)
+  if night.departure(guest) is not none { return :gone }
+  if has_got_on(guest, night.finished_talks()) { return :sent_away }
+  if due <= night.beat() { :waiting } else { :booked }
+}
+
+// A pair have no tries left once one of them has gone.
+pub fn prospects(tie: Tie, night: Night) -> Standing {
+  if night.departure(passenger_of(tie)) is not none { return :broken }
+  standing(tie, night.finished_talks())
+}
+
+// Those who can still be helped come first, earliest taxi first.
+pub fn by_urgency(night: Night) -> List<Tie> {
+  Tie.all.sorted_by(tie => (not prospects(tie, night).is_open(), night.evening.meeting(tie) else 0))
+}
