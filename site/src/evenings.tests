@@ -3,6 +3,7 @@ import test_tabs { BrowserTab, css, open_tab, role, wait }
 import ./player {
   SilentSpeakers, bring_in, cut_to, dancers, start_evening, start_night, time, wait_until,
 }
+import ./rules/guests { Guest }
 import ./speakers { Speakers }
 
 with test_tabs, Speakers = SilentSpeakers {}
@@ -16,6 +17,16 @@ fn taxi_of(tab: BrowserTab, tie: Str) -> Text {
 fn is_listed(tab: BrowserTab, place: Int, tie: Str) -> Bool {
   tab.attribute(css(".pair:nth-child({place})"), "data-tie") == tie
 }
+
+// Everyone who can be seen in the hall, whether they're sitting, dancing or talking.
+fn in_hall(tab: BrowserTab) -> Text {
+  Guest.all
+    .filter(guest => tab.count(css("[data-guest={guest.name}]:not(.expected, .gone)")) == 1)
+    .map(guest => guest.called)
+    .join(" ")
+}
+
+fn cabs(tab: BrowserTab) -> List<Text> { tab.texts(css(".cab")) }
 
 fn talkers(tab: BrowserTab) -> Int { tab.count(css(".guest.talking")) }
 
@@ -49,6 +60,7 @@ test "a taxi is said to be waiting until a talk has ended, and then to be sent a
 
   tab = start_evening()
   wait_until(tab, "8:40 pm")
+  expect cabs(tab) == ["Geoff"]
   expect dancers(tab).has("Geoff ’78") and taxi_of(tab, "parents") == "Taxi 8:30 pm, waiting"
   bring_in(tab, "Neon Telephone", 1180)
   wait_until(tab, "8:41 pm")
@@ -59,13 +71,13 @@ test "a taxi is said to be waiting until a talk has ended, and then to be sent a
   for _ in 0..32 {
     wait(1m / 118)
     expect talkers(tab) == 2 and taxi_of(tab, "parents") == "Taxi 8:30 pm, waiting"
-    expect is_listed(tab, 1, "parents")
+    expect is_listed(tab, 1, "parents") and cabs(tab) == ["Geoff"]
     expect (taxi_of(tab, "pen_pals") == "Taxi 8:50 pm") == (time(tab) < "8:50 pm")
   }
 
   wait(1m / 118)
   expect talkers(tab) == 0 and taxi_of(tab, "parents") == "Taxi 8:30 pm, sent away"
-  expect taxi_of(tab, "pen_pals") == "Taxi 8:50 pm, gone"
+  expect taxi_of(tab, "pen_pals") == "Taxi 8:50 pm, gone" and cabs(tab).is_empty()
   expect is_listed(tab, 1, "friends") and is_listed(tab, 6, "parents")
 }
 
@@ -92,4 +104,37 @@ test "someone who goes after a quarrel has no more tries, and adds nothing to th
   cut_to(tab, "Umbrella Weather")
   wait_until(tab, "8:40 pm")
   expect tab.count(css(".memory")) == known
+}
+
+test "a latecomer walks in to the music, and guests go with their requests as their taxis come" {
+  set_time_limit(2m)
+
+  tab = start_evening()
+  expect in_hall(tab) == "Mo Geoff Tom Bev Juno Winston Ray Walt" and tab.count(css(".chair")) == 14
+  expect tab.texts(css(".signature")) == ["Mo", "Geoff", "Geoff", "Mo"]
+  wait_until(tab, "8:05 pm")
+  cut_to(tab, "Cherry Cola")
+  wait_until(tab, "8:10 pm")
+  expect dancers(tab) == ["Bev ’66"]
+  wait_until(tab, "8:11 pm")
+  expect dancers(tab) == ["Bev ’66", "Winston ’66", "Walt ’66"]
+
+  kit_is_tender = role(:img, "Cherry Cola makes Kit tender")
+  while time(tab) != "8:20 pm" {
+    expect not tab.is_visible(kit_is_tender) and not in_hall(tab).contains("Kit")
+    wait(200ms)
+  }
+
+  expect tab.is_visible(kit_is_tender) and in_hall(tab).contains("Kit")
+  expect tab.texts(css(".signature")) == ["Juno", "Mo", "Geoff", "Geoff", "Mo"]
+  while not dancers(tab).has("Kit ’66") { wait(200ms) }
+  expect time(tab) == "8:25 pm"
+
+  for (name, minute) in [("Geoff", "8:30 pm"), ("Juno", "8:50 pm"), ("Tom", "9:30 pm")] {
+    while in_hall(tab).contains(name) { wait(400ms) }
+    expect time(tab) == minute and not tab.texts(css(".signature")).has(name)
+    expect tab.texts(css(".signature")).count(writer => writer == "Mo") == 2
+  }
+
+  expect in_hall(tab) == "Mo Priya Bev Kit Winston Dez Ray Walt"
 }

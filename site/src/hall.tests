@@ -1,5 +1,5 @@
 import test_tabs { BrowserTab, css, wait }
-import ./player { SilentSpeakers, bring_in, start_night }
+import ./player { SilentSpeakers, bring_in, start_evening, start_night }
 import ./speakers { Speakers }
 
 with test_tabs, Speakers = SilentSpeakers {}
@@ -42,4 +42,17 @@ test "the floor takes a record's color, and its platter turns, only once it can 
   wait(3s)
   expect (tab.count(disco), tab.count(synth_pop)) == (16, 16)
   expect tab.count(css(".turning")) == 2
+}
+
+test "a latecomer walks from the door to their chair, and a leaver walks back out of sight" {
+  set_time_limit(2m)
+
+  // In evening 2 Mo comes at 8:20, and Ray goes at 8:30.
+  tab = start_evening(number: 2)
+  (mo, ray) = (css("[data-guest=mo]"), css("[data-guest=ray]"))
+  expect not tab.is_visible(mo) and stands_at(tab, "mo", 480, 540)
+  expect tab.is_visible(ray) and stands_at(tab, "ray", 94, 444)
+  wait(65s)
+  expect tab.is_visible(mo) and stands_at(tab, "mo", 140, 284)
+  expect not tab.is_visible(ray) and stands_at(tab, "ray", 480, 540)
 }

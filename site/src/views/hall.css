@@ -1,13 +1,13 @@
 .hall {
   grid-area: hall;
-  container-type: size;
   display: grid;
-  place-items: center;
+  grid-template: minmax(0, 1fr) auto / minmax(0, 1fr);
   overflow: hidden;
   border-radius: 12px;
 }
 
-.stage { position: relative; width: min(100cqw, 100cqh * 960 / 460); }
+.indoors { container-type: size; display: grid; place-items: center; }
+.stage { position: relative; width: min(100cqw, (100cqh - var(--headroom, 0rem)) * 960 / 460); }
 svg { display: block; width: 100%; overflow: visible; }
 text { text-anchor: middle; }
 
@@ -18,6 +18,7 @@ text { text-anchor: middle; }
 .table-top { stroke: #f3e8f2; stroke-width: 5; }
 .place-card { font-size: 12.5px; font-weight: 600; fill: var(--ink); }
 .name-tag { font-size: 13px; font-weight: 600; fill: var(--cream); stroke: #1d1024; stroke-width: 3; paint-order: stroke; }
+.expected, .gone { visibility: hidden; opacity: 0; }
 .spotlight { opacity: 0.7; }
 .humming { font-size: 22px; }
 
@@ -26,7 +27,9 @@ text { text-anchor: middle; }
 .courage path { stroke: var(--cream); stroke-width: 3; stroke-linecap: round; }
 
 @media (prefers-reduced-motion: no-preference) {
-  .guest { transition: translate 1.1s ease-in-out; }
+  .guest { transition: translate 1.1s ease-in-out, opacity 0.3s; }
+  .gone { transition: translate 2s ease-in, opacity 0.3s 1.7s, visibility 2s; }
+  .expected { transition: none; }
 
   /* `--swing` flips on every beat, and each mood makes its own dance of that. */
   svg { --swing: 1; }
@@ -48,8 +51,9 @@ text { text-anchor: middle; }
 
 /* On a narrow screen the wall is taller, to make room for what's being said. */
 @media (width < 64rem) {
-  :root { --hall-height: calc((100vw - 1rem) * 460 / 960 + var(--headroom, 0rem)); }
-  .hall { height: var(--hall-height); place-items: end center; }
+  :root { --hall-height: calc((100vw - 1rem) * 460 / 960 + var(--headroom, 0rem) + var(--curb-height, 0rem)); }
+  .hall { height: var(--hall-height); }
+  .indoors { place-items: end center; }
 }
 
 @media (width < 44rem) {

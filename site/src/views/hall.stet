@@ -7,6 +7,7 @@ import ../rules/talk { standing }
 import ./bubbles { Bubbles }
 import ./colors { color_of }
 import ./figure { Figure }
+import ./curb { Curb }
 import ./looks { look_of }
 import ./places { meeting_place, place_of, seat_of }
 import ./room
@@ -16,30 +17,33 @@ pub view Hall() {
   live playing = game.night.mixer.playing.record
 
   <section class="hall" aria-label="The hall">
-    <div class="stage">
-      <svg
-        viewBox="0 0 960 460"
-        role="img"
-        aria-label={describe_floor(game.night.dancers())}
-        class.odd={@beat % 2 == 1}
-        style.--beat="{game.beat_length.ms()}ms"
-      >
-        <room.Walls darkness={darkness_at(@beat)}/>
-        <room.DanceFloor
-          beat={@beat}
-          playing={color_of(@playing)}
-          incoming={color_of(game.night.mixer.incoming() else @playing)}
-        />
-        for guest in Guest.all { <Chair guest={guest}/> }
-        for guest in Guest.all { <Person guest={guest}/> }
-        for guest in Guest.all { <PlaceCard guest={guest}/> }
-        for tie in Tie.all { <Courage tie={tie}/> }
-      </svg>
-      <Bubbles/>
-      if game.phase == :paused {
-        <p class="paused" role="status">"Paused. Take your time choosing the next record."</p>
-      }
+    <div class="indoors">
+      <div class="stage">
+        <svg
+          viewBox="0 0 960 460"
+          role="img"
+          aria-label={describe_floor(game.night.dancers())}
+          class.odd={@beat % 2 == 1}
+          style.--beat="{game.beat_length.ms()}ms"
+        >
+          <room.Walls darkness={darkness_at(@beat)}/>
+          <room.DanceFloor
+            beat={@beat}
+            playing={color_of(@playing)}
+            incoming={color_of(game.night.mixer.incoming() else @playing)}
+          />
+          for guest in Guest.all { <Chair guest={guest}/> }
+          for guest in Guest.all { <Person guest={guest}/> }
+          for guest in Guest.all { <PlaceCard guest={guest}/> }
+          for tie in Tie.all { <Courage tie={tie}/> }
+        </svg>
+        <Bubbles/>
+        if game.phase == :paused {
+          <p class="paused" role="status">"Paused. Take your time choosing the next record."</p>
+        }
+      </div>
     </div>
+    if game.night.evening != :full_house { <Curb/> }
   </section>
 }
 
@@ -69,6 +73,8 @@ view Person(guest: Guest) {
   <g
     class="guest {@mood?.name else "calm"}"
     data-guest={guest.name}
+    class.expected={not game.night.has_come(guest)}
+    class.gone={game.night.departure(guest) is not none}
     class.listening={@stance is :listening(_, _)}
     class.dancing={@stance is :dancing(_)}
     class.talking={@is_talking}

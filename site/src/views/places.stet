@@ -7,6 +7,9 @@ pub data Place { x: Int, y: Int }
 
 const aisle_x = 480
 
+// People come and go by the foot of the aisle, just out of the picture.
+const door = Place { x: aisle_x, y: 540 }
+
 // How far from the aisle each of a pair sits, and how far down the room.
 table seating(tie: Tie) -> (Int, Int) {
   :parents     => (340, 284)
@@ -41,6 +44,7 @@ pub fn seat_of(guest: Guest) -> Place {
 }
 
 pub fn place_of(guest: Guest, night: Night) -> Place {
+  if not night.is_in_hall(guest) { return door }
   if night.talks_now().first_where(talk => talk.has(guest)) is some(talk) {
     return Place { x: window_xs[talk.nook] + 24 * side(guest, talk.first.guest), y: 204 }
   }
