@@ -18,15 +18,17 @@ fn is_listed(tab: BrowserTab, place: Int, tie: Str) -> Bool {
   tab.attribute(css(".pair:nth-child({place})"), "data-tie") == tie
 }
 
-// Everyone who can be seen in the hall, whether they're sitting, dancing or talking.
+fn is_here(tab: BrowserTab, guest: Guest) -> Bool {
+  tab.count(css("[data-guest={guest.name}]:not(.expected, .gone)")) == 1
+}
+
 fn in_hall(tab: BrowserTab) -> Text {
-  Guest.all
-    .filter(guest => tab.count(css("[data-guest={guest.name}]:not(.expected, .gone)")) == 1)
-    .map(guest => guest.called)
-    .join(" ")
+  Guest.all.filter(guest => is_here(tab, guest)).map(guest => guest.called).join(" ")
 }
 
 fn cabs(tab: BrowserTab) -> List<Text> { tab.texts(css(".cab")) }
+
+fn news(tab: BrowserTab) -> List<Text> { tab.texts(css("[role=log].news p")) }
 
 fn talkers(tab: BrowserTab) -> Int { tab.count(css(".guest.talking")) }
 
@@ -112,6 +114,9 @@ test "a latecomer walks in to the music, and guests go with their requests as th
   tab = start_evening()
   expect in_hall(tab) == "Mo Geoff Tom Bev Juno Winston Ray Walt" and tab.count(css(".chair")) == 14
   expect tab.texts(css(".signature")) == ["Mo", "Geoff", "Geoff", "Mo"]
+  expect news(tab).is_empty()
+  wait(600ms)
+  expect news(tab) == ["8:00 pm Mo walks in. The hat wouldn’t fit in the car."]
   wait_until(tab, "8:05 pm")
   cut_to(tab, "Cherry Cola")
   wait_until(tab, "8:10 pm")
@@ -121,20 +126,27 @@ test "a latecomer walks in to the music, and guests go with their requests as th
 
   kit_is_tender = role(:img, "Cherry Cola makes Kit tender")
   while time(tab) != "8:20 pm" {
-    expect not tab.is_visible(kit_is_tender) and not in_hall(tab).contains("Kit")
+    expect not tab.is_visible(kit_is_tender) and not is_here(tab, :kit)
     wait(200ms)
   }
 
-  expect tab.is_visible(kit_is_tender) and in_hall(tab).contains("Kit")
+  expect tab.is_visible(kit_is_tender) and is_here(tab, :kit)
+  expect news(tab) == ["8:20 pm Kit walks in. Rehearsing “hello” took longer than planned."]
   expect tab.texts(css(".signature")) == ["Juno", "Mo", "Geoff", "Geoff", "Mo"]
   while not dancers(tab).has("Kit ’66") { wait(200ms) }
   expect time(tab) == "8:25 pm"
 
-  for (name, minute) in [("Geoff", "8:30 pm"), ("Juno", "8:50 pm"), ("Tom", "9:30 pm")] {
-    while in_hall(tab).contains(name) { wait(400ms) }
-    expect time(tab) == minute and not tab.texts(css(".signature")).has(name)
+  for (guest, minute) in [
+    (Guest.geoff, "8:30 pm"),
+    (Guest.juno, "8:50 pm"),
+    (Guest.tom, "9:30 pm"),
+  ] {
+    while is_here(tab, guest) { wait(400ms) }
+    expect time(tab) == minute and not tab.texts(css(".signature")).has(guest.called)
     expect tab.texts(css(".signature")).count(writer => writer == "Mo") == 2
   }
 
+  expect news(tab)
+    == ["9:30 pm Tom’s taxi is here.", "9:30 pm Tom goes. There’s a ham to be won at karaoke."]
   expect in_hall(tab) == "Mo Priya Bev Kit Winston Dez Ray Walt"
 }

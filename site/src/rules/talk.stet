@@ -39,6 +39,8 @@ pub fn Talk.has(self, guest: Guest) -> Bool { @first.guest == guest or @second.g
 
 pub fn Talk.is_on_at(self, beat: Int) -> Bool { @start <= beat < @start + talk_beats }
 
+pub fn Talk.has_ended_by(self, beat: Int) -> Bool { @start + talk_beats <= beat }
+
 pub fn Talk.tone(self) -> Tone { tone_of(@first.mood(), @second.mood()) }
 
 pub fn Talk.is_warm(self) -> Bool { @tone() != :quarrel }

@@ -1,13 +1,30 @@
-// The street at the foot of the hall, where the taxis wait.
+// The street at the foot of the hall, where the taxis wait and the comings and goings are told.
 import ../game
 import ../rules/guests { Guest }
 import ../rules/taxis { taxi_of }
+import ../story/news { notices }
+import ./top_bar { time_at }
+
+const notice_beats = 24
 
 pub view Curb() {
+  live awaited = Guest.all.filter(guest => taxi_of(guest, game.night) == :waiting)
+
+  // A screen reader reads only what's added to a log, so the first notice waits for the first beat.
+  live beat = game.night.beat()
+  live fresh = notices(game.night).filter(notice => 0 < @beat < notice.beat + notice_beats)
+
   <div class="curb">
-    <ul class="rank" aria-label="Taxis that are waiting">
-      for guest in Guest.all if taxi_of(guest, game.night) == :waiting { <Cab guest={guest}/> }
-    </ul>
+    <div class="news" role="log" aria-label="Comings and goings">
+      for notice in @fresh key notice.words {
+        <p><time>{time_at(notice.beat)}</time> " {notice.words} "</p>
+      }
+    </div>
+    if not @awaited.is_empty() {
+      <ul class="rank" aria-label="Taxis that are waiting">
+        for guest in @awaited { <Cab guest={guest}/> }
+      </ul>
+    }
   </div>
 }
 
