@@ -1,7 +1,8 @@
 // Evenings, as they're played from the booth.
 import test_tabs { BrowserTab, css, open_tab, role, wait }
 import ./player {
-  SilentSpeakers, bring_in, cut_to, dancers, start_evening, start_night, time, wait_until,
+  SilentSpeakers, bring_in, call_it_a_night, cut_to, dancers, start_evening, start_night, time,
+  wait_until,
 }
 import ./rules/guests { Guest }
 import ./speakers { Speakers }
@@ -81,6 +82,10 @@ test "a taxi is said to be waiting until a talk has ended, and then to be sent a
   expect talkers(tab) == 0 and taxi_of(tab, "parents") == "Taxi 8:30 pm, sent away"
   expect taxi_of(tab, "pen_pals") == "Taxi 8:50 pm, gone" and cabs(tab).is_empty()
   expect is_listed(tab, 1, "friends") and is_listed(tab, 6, "parents")
+  wait(7m)
+  expect tab.texts(css(".score")) == ["Midnight · 1 of 7 pairs made up"]
+  expect tab.texts(css(".couple h3")) == ["Mo & Geoff"]
+  expect tab.has_text(css(".couple"), "Sent one taxi away and shared the next.")
 }
 
 test "someone who goes after a quarrel has no more tries, and adds nothing to the notes" {
@@ -106,6 +111,9 @@ test "someone who goes after a quarrel has no more tries, and adds nothing to th
   cut_to(tab, "Umbrella Weather")
   wait_until(tab, "8:40 pm")
   expect tab.count(css(".memory")) == known
+  call_it_a_night(tab)
+  expect tab.texts(css(".alone figcaption"))[1]
+    == "Geoff Quarreled with Mo, and has since thought of the perfect reply. Left by taxi at 8:35 pm"
 }
 
 test "a latecomer walks in to the music, and guests go with their requests as their taxis come" {
@@ -149,4 +157,50 @@ test "a latecomer walks in to the music, and guests go with their requests as th
   expect news(tab)
     == ["9:30 pm Tom’s taxi is here.", "9:30 pm Tom goes. There’s a ham to be won at karaoke."]
   expect in_hall(tab) == "Mo Priya Bev Kit Winston Dez Ray Walt"
+}
+
+test "the photographs tell who stayed for small talk, who went early and who never got there" {
+  set_time_limit(2m)
+
+  tab = start_evening()
+  cut_to(tab, "Leave a Light On")
+  wait_until(tab, "8:10 pm")
+  bring_in(tab, "Houseplant", 880, length: "3 phrases")
+  wait_until(tab, "8:26 pm")
+  expect [taxi_of(tab, "friends"), taxi_of(tab, "pen_pals")] == ["Taxi 9:30 pm", "Taxi 8:50 pm"]
+  wait_until(tab, "8:27 pm")
+  expect [taxi_of(tab, "friends"), taxi_of(tab, "pen_pals")]
+    == ["Taxi 9:30 pm, sent away", "Taxi 8:50 pm, sent away"]
+  tab.click("Overheard")
+  expect tab.texts(css(".notes h3")) == ["Tom and Juno, a heart-to-heart 8:19 pm"]
+  wait(3m)
+  wait_until(tab, "9:35 pm")
+  call_it_a_night(tab)
+
+  expect tab.texts(css(".album h2")) == ["Left alone", "Never got there"]
+  expect tab.texts(css(".couple h3")) == ["Tom & Juno"]
+  expect tab.texts(css(".alone h3")).join(" ") == "Mo Geoff Priya Bev Kit Winston Dez Ray Walt"
+  expect tab.texts(css(".absent h3")) == ["Carol", "Lenny", "Odette"]
+  expect tab.texts(css(".alone figcaption"))[1]
+    == "Geoff The suit has taken all that it can. Left by taxi at 8:30 pm"
+  expect tab.count(css(".single small")) == 1
+}
+
+test "left to itself, an evening ends with three guests dancing and their taxis waiting" {
+  set_time_limit(2m)
+
+  tab = start_evening()
+  wait(8m)
+  wait_until(tab, "11:59 pm")
+  expect dancers(tab) == ["Geoff ’78", "Bev ’78", "Juno ’78"]
+    and cabs(tab) == ["Geoff", "Bev", "Juno"]
+  wait(3s)
+  expect tab.texts(css(".album h2")) == ["Left alone"] and tab.count(css(".single")) == 14
+  expect tab.texts(css(".single:has(small) :is(h3, small)")).chunks(2).map(each => each.join(": "))
+    == [
+      "Tom: Left by taxi at 9:30 pm",
+      "Winston: Left by taxi at 9:45 pm",
+      "Ray: Left by taxi at 11:10 pm",
+      "Walt: Left by taxi at 11:30 pm",
+    ]
 }

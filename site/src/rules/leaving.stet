@@ -1,5 +1,6 @@
 // Who leaves with whom at midnight.
 import ./guests { Guest, Tie }
+import ./night { Night }
 import ./talk { Talk }
 import ./terms { is_between, is_quarrel, is_small_talk, share_a_guest, takes_part }
 
@@ -62,4 +63,16 @@ pub fn singles(couples: [Talk]) -> List<Guest> {
   }
 
   Guest.all.filter(guest => not couples.any(couple => couple.has(guest)))
+}
+
+// `absent` is those who hadn't come when the night ended.
+pub data Account { couples: List<Talk>, alone: List<Guest>, absent: List<Guest> }
+
+pub fn account(night: Night) -> Account {
+  together = couples(night.talks)
+  Account {
+    alone: singles(together).filter(guest => night.has_come(guest)),
+    absent: Guest.all.filter(guest => not night.has_come(guest)),
+    couples: together,
+  }
 }

@@ -1,9 +1,16 @@
 // The words under the photographs at the end of the night.
+import ../rules/evening { Evening }
 import ../rules/guests { Guest, Tie }
+import ../rules/night { Night }
 import ../rules/talk { Talk, standing }
+import ./news { excuse, reason }
 
-pub fn couple_caption(talk: Talk) -> Text {
+pub fn couple_caption(talk: Talk, evening: Evening = :full_house) -> Text {
   is_laughing = talk.tone() == :laughter
+  if evening != :full_house and talk.tie() == :parents and is_laughing {
+    return "Sent one taxi away and shared the next. It was seen going round the park twice."
+  }
+
   if talk.tie() is some(tie) { return reunion(tie, is_laughing) }
   new_friends(is_laughing, (Int(talk.first.guest) + Int(talk.second.guest)) % 3)
 }
@@ -34,7 +41,29 @@ table new_friends(is_laughing: Bool, variant: Int) -> Str {
   false | _ => "Left under one umbrella. They’re having lunch on Sunday."
 }
 
-pub fn single_caption(guest: Guest, talks: [Talk]) -> Text {
+// The words for a guest who isn't in a couple, whether they stayed, went early or never got there.
+pub fn guest_caption(guest: Guest, night: Night) -> Text {
+  tie = guest.tie()
+  if not night.has_come(guest) { return excuse(tie) }
+  if standing(tie, night.talks) == :unspoken {
+    if night.departure(guest) is not none { return reason(tie) }
+    if night.evening != :full_house and stayed_on(guest) is some(words) { return words }
+  }
+
+  single_caption(guest, night.talks)
+}
+
+// The usual words for these four would have them leave early, do without a taxi that may be
+// waiting, or notice someone who may never have come.
+table stayed_on(guest: Guest) -> Str? {
+  :tom     => "Typed a message on the way home, and deleted it."
+  :winston => "Stayed to the very end, though the ovens go on at four."
+  :ray     => "Hummed a bass line all the way home, with nobody to keep time."
+  :walt    => "Wound his watch, and thought about a pier."
+  else     => none
+}
+
+fn single_caption(guest: Guest, talks: [Talk]) -> Text {
   tie = guest.tie()
   other = if guest == tie.first { tie.second } else { tie.first }
   if standing(tie, talks) == :unspoken { return alone(guest, talks.any(talk => talk.has(guest))) }
@@ -59,12 +88,14 @@ table alone(guest: Guest, has_chatted: Bool) -> Str {
   :odette  | _     => "Waited by the door a little longer than she needed to."
 }
 
-// What the newlyweds write to the DJ, by how many pairs made up and how many couples left.
-pub table thanks(mended: Int, couples: Int) -> Str {
-  0     | 0 => "Lovely music. Everyone went home exactly as they came."
-  0     | _ => "The old feuds are all intact, but we saw new friends leave together."
-  1..=2 | _ => "We saw who was talking by the window. That alone was worth the cake."
-  3..=4 | _ => "Half the family is speaking again. We may have to get a bigger table."
-  5..=6 | _ => "We don’t know what you did, but the holidays are going to be very crowded."
-  else      => "Every last one of them. We only asked for a bit of disco."
+// What the newlyweds write to the DJ, by how many pairs made up, how many couples left, and how
+// many guests never got there.
+pub table thanks(mended: Int, couples: Int, absent: Int) -> Str {
+  0     | 0 | 0 => "Lovely music. Everyone went home exactly as they came."
+  0     | 0 | _ => "Lovely music. Those who got here went home exactly as they came."
+  0     | _ | _ => "The old feuds are all intact, but we saw new friends leave together."
+  1..=2 | _ | _ => "We saw who was talking by the window. That alone was worth the cake."
+  3..=4 | _ | _ => "Half the family is speaking again. We may have to get a bigger table."
+  5..=6 | _ | _ => "We don’t know what you did, but the holidays are going to be very crowded."
+  else          => "Every last one of them. We only asked for a bit of disco."
 }

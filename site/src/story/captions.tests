@@ -1,4 +1,4 @@
-import ../rules/dj { chat, night_of }
+import ../rules/dj { blend_at, chat, cut_at, night_of, run_until }
 import ../rules/leaving
 import ../rules/records { Record }
 import ../rules/talk { mended_count }
@@ -19,14 +19,14 @@ test "each of a pair who quarreled is said to have quarreled with the other" {
 
 test "the newlyweds say that nobody made up, or that everyone did, only if it's so" {
   mended = each(0..=7)
-  expect thanks(mended, mended).contains("exactly as they came") == (mended == 0)
-  expect thanks(mended, mended).contains("Every last one") == (mended == 7)
+  expect thanks(mended, mended, 0).contains("exactly as they came") == (mended == 0)
+  expect thanks(mended, mended, 0).contains("Every last one") == (mended == 7)
 }
 
 // Most captions tell of what came after the party. These are the ones that say what happened at it.
 fn expect_a_true_account(talks: [Talk]) {
   couples = leaving.couples(talks)
-  note = thanks(mended_count(talks), couples.size)
+  note = thanks(mended_count(talks), couples.size, 0)
   if note.contains("exactly as they came") { expect couples.is_empty() }
   if note.contains("feuds are all intact") {
     expect not couples.is_empty() and couples.all(couple => couple.tie() is none)
@@ -48,4 +48,35 @@ fn expect_a_true_account(talks: [Talk]) {
 test "after any long blend, and whenever the night is called, the account says only what happened" {
   talks = night_of([(each(Record.all), :cut), (each(Record.all), :four_phrases)]).talks
   for count in 0..=talks.size { expect_a_true_account(talks[..count]) }
+}
+
+fn expect_a_true_evening(night: Night) {
+  account = leaving.account(night)
+  note = thanks(mended_count(night.talks), account.couples.size, account.absent.size)
+  if note.contains("Everyone went home") { expect account.absent.is_empty() }
+  for guest in account.absent { expect guest_caption(guest, night) == excuse(guest.tie()) }
+  for guest in account.alone {
+    caption = guest_caption(guest, night)
+    if caption.starts_with("Quarreled") {
+      expect night.talks.any(talk => talk.tie() == guest.tie() and talk.tone() == :quarrel)
+    } else if night.departure(guest) is not none {
+      expect caption == reason(guest.tie())
+    } else {
+      expect caption != reason(guest.tie())
+      for words in ["Left early", "that van", "looked familiar", "missed his stop"] {
+        expect not caption.contains(words)
+      }
+    }
+  }
+}
+
+test "whenever an evening is called, nobody is said to have stayed, gone or been seen who wasn't" {
+  var night = Night(evening: :numbered(each(1..=7)))
+  expect_a_true_evening(night)
+  cut_at(edit night, 60, :thunder)
+  blend_at(edit night, 88, each(Record.ferry, Record.houseplant), 90, :four_phrases)
+  for beat in 100..=960 by 20 {
+    run_until(edit night, beat)
+    expect_a_true_evening(night)
+  }
 }

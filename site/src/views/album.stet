@@ -12,8 +12,8 @@ import ./top_bar { time_at }
 
 pub view Album() {
   (evening, talks) = (game.night.evening, game.night.talks)
-  couples = leaving.couples(talks).sorted_by(talk => talk.start)
-  singles = leaving.singles(couples)
+  account = leaving.account(game.night)
+  couples = account.couples.sorted_by(talk => talk.start)
   mended = mended_count(talks)
 
   <main class="album" on.mount={Window.scroll("html", 0, 0)}>
@@ -21,17 +21,23 @@ pub view Album() {
       <p class="evening">{evening.title()}</p>
       <p class="score">"{time_at(game.night.beat())} · {mended} of {Tie.all.size} pairs made up"</p>
       <h1 tabindex="-1" autofocus>"Who left with whom"</h1>
-      <p class="thanks">"“{captions.thanks(mended, couples.size)}” " <span>"Nell & Idris"</span></p>
+      <p class="thanks">"“{captions.thanks(mended, couples.size, account.absent.size)}” " <span>"Nell & Idris"</span></p>
     </header>
     if not couples.is_empty() {
       <div class="couples">
         for index, couple in couples key index { <Couple talk={couple}/> }
       </div>
     }
-    if not singles.is_empty() {
+    if not account.alone.is_empty() {
       <h2>"Left alone"</h2>
-      <div class="singles">
-        for guest in singles { <Single guest={guest}/> }
+      <div class="singles alone">
+        for guest in account.alone { <Single guest={guest}/> }
+      </div>
+    }
+    if not account.absent.is_empty() {
+      <h2>"Never got there"</h2>
+      <div class="singles absent">
+        for guest in account.absent { <Single guest={guest}/> }
       </div>
     }
     <footer>
@@ -66,7 +72,7 @@ view Couple(talk: Talk) {
     </svg>
     <figcaption>
       <h3>"{first.guest.called} & {second.guest.called}"</h3>
-      <p>{captions.couple_caption(talk)}</p>
+      <p>{captions.couple_caption(talk, evening: game.night.evening)}</p>
       <small>"Talked at {time_at(talk.start)}, {records_of(talk)}"</small>
     </figcaption>
   </figure>
@@ -79,17 +85,19 @@ fn records_of(talk: Talk) -> Text {
 
 view Single(guest: Guest) {
   has_quarreled = standing(guest.tie(), game.night.talks) != :unspoken
+  departure = game.night.departure(guest)
 
   <figure class="single">
     <svg viewBox="40 14 80 110" aria-hidden="true">
-      <Outdoors scene={:park}/>
+      <Outdoors scene={if departure is none { Scene.park } else { Scene.taxi }}/>
       <g transform="translate(80 116)">
         <Figure look={look_of(guest)} mood={if has_quarreled { Mood.sore } else { Mood.wistful }}/>
       </g>
     </svg>
     <figcaption>
       <h3>{guest.called}</h3>
-      <p>{captions.single_caption(guest, game.night.talks)}</p>
+      <p>{captions.guest_caption(guest, game.night)}</p>
+      if departure is some(beat) { <small>"Left by taxi at {time_at(beat)}"</small> }
     </figcaption>
   </figure>
 }
