@@ -1,5 +1,5 @@
 import test_tabs { css, wait }
-import ./player { SilentSpeakers, start_night, time }
+import ./player { SilentSpeakers, start_evening, start_night, time }
 import ./speakers { Speakers }
 
 with test_tabs, Speakers = SilentSpeakers {}
@@ -60,8 +60,10 @@ test "on a phone, the hall covers no control on the way back through the booth" 
 test "wherever the hall is pinned, all that takes the focus is wholly in view, in both directions" {
   set_time_limit(2m)
 
-  (width, height) = each((320, 660), (390, 800), (700, 660))
-  tab = start_night()
+  // An evening's hall is taller, by its curb.
+  (width, height, is_evening) =
+    each((320, 660, false), (390, 800, false), (700, 660, false), (700, 660, true))
+  tab = if is_evening { start_evening() } else { start_night() }
   tab.set_frame_rate(1)
   tab.resize(width, height)
   wait(1s)

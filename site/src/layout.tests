@@ -1,5 +1,7 @@
-import test_tabs { css, wait }
-import ./player { SilentSpeakers, bring_in, call_it_a_night, start_night }
+import test_tabs { BrowserTab, css, open_tab, role, wait }
+import ./player {
+  SilentSpeakers, bring_in, call_it_a_night, cut_to, start_evening, start_night, time, wait_until,
+}
 import ./speakers { Speakers }
 
 with test_tabs, Speakers = SilentSpeakers {}
@@ -20,4 +22,81 @@ test "the game and the album fit a phone, a tablet and a laptop" {
   call_it_a_night(tab)
   expect not tab.overflows_horizontally(css("html"))
   expect tab.bounding_box(css(".score")).y >= 0.0
+}
+
+// The picture, the speech, the taxis and the news are all inside the hall, and the curb covers none
+// of the rest.
+fn expect_a_tidy_hall(tab: BrowserTab) {
+  (hall, curb) = (tab.bounding_box(css(".hall")), tab.bounding_box(css(".curb")))
+  expect not tab.overflows_horizontally(css("html, .curb, .news, .pair, .history"))
+  for box in tab.bounding_boxes(css(".stage, .bubble, .cab, .news")) {
+    expect hall.x <= box.x and box.x + box.width <= hall.x + hall.width + 0.5
+    expect hall.y <= box.y and box.y + box.height <= hall.y + hall.height
+  }
+
+  for box in tab.bounding_boxes(css(".stage, .bubble")) {
+    expect box.y + box.height <= curb.y + 0.5
+  }
+
+  on_curb = tab.bounding_boxes(css(".cab, .news"))
+  for at, box in on_curb { expect on_curb[..at].all(other => not other.overlaps(box)) }
+}
+
+test "on a phone a waiting taxi is in view in the hall, and no taxi leaves during a pause" {
+  set_time_limit(2m)
+
+  tab = start_evening()
+  tab.resize(390, 800)
+  wait(80s)
+  wait_until(tab, "8:40 pm")
+  bring_in(tab, "Neon Telephone", 1180)
+  cab = tab.bounding_box(role(:img, "Geoff’s taxi"))
+  expect cab.width >= 60.0 and 0.0 <= cab.y and cab.y + cab.height <= 800.0
+  expect_a_tidy_hall(tab)
+  wait(16s)
+  wait_until(tab, "8:49 pm")
+  tab.click("Pause")
+  wait(1m)
+  juno = css("[data-guest=juno]")
+  expect time(tab) == "8:49 pm" and tab.is_visible(juno)
+  tab.click("Play")
+  wait(5s)
+  expect not tab.is_visible(juno) and tab.count(css(".news p, .bubble, .cab")) == 4
+  expect_a_tidy_hall(tab)
+  call_it_a_night(tab)
+  expect not tab.overflows_horizontally(css("html, figure"))
+}
+
+test "three taxis fit any window, and so does the news when they all go, without moving the booth" {
+  set_time_limit(2m)
+
+  // Bev's is the last of the three to come, at 10:30.
+  tab = start_evening()
+  wait(5m + 6s)
+  tab.click("Pause")
+  expect tab.count(css(".cab")) == 3
+  for width in [320, 800, 1280] {
+    tab.resize(width, 800)
+    expect_a_tidy_hall(tab)
+  }
+
+  tab.resize(320, 800)
+  height = tab.bounding_box(css(".hall")).height
+  cut_to(tab, "Sunday Ferry")
+  wait(3s)
+  expect tab.count(css(".news p")) == 4 and tab.bounding_box(css(".hall")).height == height
+  for width in [320, 800, 1280] {
+    tab.resize(width, 800)
+    expect_a_tidy_hall(tab)
+  }
+}
+
+test "on a phone, the choice of evening and the button that starts it need no scrolling" {
+  tab = open_tab("/?evening=99")
+  tab.resize(360, 700)
+  expect not tab.overflows_horizontally(css("dialog"))
+  for label in ["Evening", "Start the night"] {
+    box = tab.bounding_box(label)
+    expect box.y + box.height <= 680.0
+  }
 }

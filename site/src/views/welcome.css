@@ -12,7 +12,9 @@ b { color: var(--gold); }
 .moods { --portrait: 2.1rem; display: flex; flex-wrap: wrap; justify-content: center; gap: 0.4rem 1rem; }
 .moods span { display: flex; align-items: center; gap: 0.35rem; font-size: 0.85rem; color: var(--mood); }
 .welcome .hint { margin-top: 0.5rem; font-size: 0.82rem; line-height: 1.35; color: var(--dim); }
-.choice { display: flex; justify-content: center; gap: 0.5rem; }
-.choice select { width: auto; }
-.welcome .primary { width: 100%; min-height: 2.6rem; font-size: 1rem; }
+.choice { display: flex; flex-wrap: wrap; gap: 0.5rem; }
+.choice select { width: auto; height: auto; }
+.choice button { flex: 1; }
+.choice .primary { min-height: 2.6rem; font-size: 1rem; }
+.choice button + .primary { flex-basis: 100%; }
 details { font-size: 0.85rem; text-align: left; }

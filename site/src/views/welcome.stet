@@ -55,13 +55,13 @@ pub view Welcome() {
       if @is_under_way {
         <button on.click={game.offer_to_start(evenings[@choice])}>"Start a new night"</button>
       }
+      <button class="primary" autofocus on.click={go_to_floor()}>
+        if @is_under_way { "Back to the floor" } else { "Start the night" }
+      </button>
     </div>
     <p class="hint">
       "In a numbered evening one of each pair comes late, and the other’s taxi is due 30 minutes later. It waits only while they’re talking or one of their records is playing. Any talk that isn’t a quarrel sends it away."
     </p>
-    <button class="primary" autofocus on.click={go_to_floor()}>
-      if @is_under_way { "Back to the floor" } else { "Start the night" }
-    </button>
     <p class="hint">
       "A night takes about nine minutes, with sound. Pause whenever you need to think."
     </p>
