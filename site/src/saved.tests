@@ -1,6 +1,8 @@
 // These use the browser's own audio, since a page can't reach a test's speakers while it reloads.
 import test_tabs { BrowserTab, css, open_blank_tab, role, wait }
-import ./player { bring_in, call_it_a_night, cut_to, dancers, finish_blend, start_night, time, wait_until }
+import ./player {
+  bring_in, call_it_a_night, cut_to, dancers, finish_blend, start_night, time, wait_until,
+}
 import ./rules/guests { mood_of }
 
 with test_tabs

@@ -1,6 +1,7 @@
 // The running order of each evening: who comes when, and whose taxi is due.
 import ./guests { Guest, Tie }
 import ./records { bar_beats }
+import ./terms { has_walked_in, is_taxi_time }
 
 const last_number = 99
 
@@ -86,9 +87,13 @@ pub fn Evening.taxi_due(self, guest: Guest) -> Int? {
 }
 
 pub fn Evening.has_come(self, guest: Guest, beat: Int) -> Bool {
+  claim result == has_walked_in(guest, self, beat)
+
   if @arrival(guest) is some(arrival) { arrival <= beat } else { true }
 }
 
 pub fn Evening.is_taxi_due(self, guest: Guest, beat: Int) -> Bool {
+  claim result == is_taxi_time(guest, self, beat)
+
   @taxi_due(guest) is some(due) and due <= beat
 }

@@ -2,7 +2,7 @@
 import ./guests { Guest, Tie }
 import ./night { Night }
 import ./talk { Talk }
-import ./terms { is_between, is_quarrel, is_small_talk, share_a_guest, takes_part }
+import ./terms { has_walked_in, is_between, is_quarrel, is_small_talk, share_a_guest, takes_part }
 
 fn are_apart(talk: Talk, other: Talk) -> Bool {
   not talk.has(other.first.guest) and not talk.has(other.second.guest)
@@ -69,6 +69,22 @@ pub fn singles(couples: [Talk]) -> List<Guest> {
 pub data Account { couples: List<Talk>, alone: List<Guest>, absent: List<Guest> }
 
 pub fn account(night: Night) -> Account {
+  claim result.couples == couples(night.talks)
+
+  // Everyone is in just one place: in a couple, alone, or among those who never got there.
+  claim every guest: Guest {
+    has_come = has_walked_in(guest, night.evening, night.floors.size)
+    is_coupled = result.couples.any(couple => takes_part(guest, couple))
+    result.absent.has(guest) == not has_come
+      and result.alone.has(guest) == (has_come and not is_coupled)
+      and (has_come or not is_coupled)
+  }
+
+  // Whoever went early leaves alone.
+  claim every guest: Guest {
+    if night.departures[Int(guest)] is not none { result.alone.has(guest) }
+  }
+
   together = couples(night.talks)
   Account {
     alone: singles(together).filter(guest => night.has_come(guest)),

@@ -7,9 +7,9 @@ import ./records { Record, phrase_beats }
 import ./stance { Stance, respond }
 import ./talk { Speaker, Talk, has_got_on, nook_count }
 import ./terms {
-  beats_blended, can_be_heard, has_a_try_left, has_free_window, has_walked_in, have_spoken,
-  is_between, is_cutting, is_in_history, is_small_talk, is_under_way, responds_to, share_a_guest,
-  shared_floor, stirs, takes_part,
+  beats_blended, can_be_heard, has_a_try_left, has_dismissed_taxi, has_free_window, has_walked_in,
+  hears_a_memory, is_quarrel, is_taxi_time, have_spoken, is_between, is_cutting, is_in_history,
+  is_small_talk, is_under_way, responds_to, share_a_guest, shared_floor, stirs, takes_part,
 }
 
 // The night runs from eight until midnight, and each bar of music is a minute of it.
@@ -102,6 +102,39 @@ pub type Night {
     }
   }
 
+  // Nobody responds to music before they've come or after they've gone.
+  claim every guest: Guest {
+    if @stances[Int(guest)] is not :idle {
+      has_walked_in(guest, @evening, @floors.size) and @departures[Int(guest)] is none
+    }
+  }
+
+  // Nobody talks before they've come.
+  claim every talk in @talks {
+    has_walked_in(talk.first.guest, @evening, talk.start)
+      and has_walked_in(talk.second.guest, @evening, talk.start)
+  }
+
+  // Nobody goes before their taxi is due. Any conversation of theirs had ended, and was a quarrel.
+  claim every guest: Guest {
+    if @departures[Int(guest)] is some(went) {
+      is_taxi_time(guest, @evening, went) and went <= @floors.size and every talk in @talks {
+        if takes_part(guest, talk) { talk.start + 32 <= went and is_quarrel(talk) }
+      }
+    }
+  }
+
+  // Nobody goes while a record from their history is audible, and nobody comes back.
+  claim every method {
+    @evening == old @evening and every guest: Guest {
+      if @departures[Int(guest)] != (old @departures)[Int(guest)] {
+        (old @departures)[Int(guest)] is none
+          and @departures[Int(guest)] == @floors.size
+          and not hears_a_memory(guest, @mixer)
+      }
+    }
+  }
+
   // The past is never rewritten, and a beat is recorded with just those who were dancing.
   claim every method {
     @talks.starts_with(old @talks)
@@ -144,6 +177,8 @@ pub type Night {
   }
 
 pub fn Night.new(evening: Evening = :full_house) -> Night {
+  claim result.evening == evening
+
   Night {
     evening,
     mixer: Mixer(opening_record),
@@ -220,6 +255,7 @@ pub fn Night.shared_beats(self, one: Guest, other: Guest) -> Int {
 
 pub fn Night.apply(edit self, move: Move) {
   claim @floors == old @floors and @talks == old @talks and @stances == old @stances
+  claim @departures == old @departures
 
   @mixer.apply(move)
 }
@@ -246,6 +282,9 @@ pub fn Night.advance(edit self) {
       }
   }
 
+  // Nobody outstays their taxi without a reason.
+  claim every guest: Guest { not @is_overdue(guest) }
+
   @play_beat()
   for (one, other) in matchmaker.pairs(self) {
     if @begin_talk(one, other) { return }
@@ -255,6 +294,7 @@ pub fn Night.advance(edit self) {
 fn Night.play_beat(edit self) {
   claim @floors == old @floors + [old @dancers()]
   claim @talks == old @talks
+  claim every guest: Guest { not @is_overdue(guest) }
   claim every guest: Guest {
     not @is_present(guest)
       or @talks.any(talk => takes_part(guest, talk) and is_under_way(talk, @floors.size))
@@ -288,6 +328,15 @@ spec fn Night.is_present(self, guest: Guest) -> Bool {
   has_walked_in(guest, @evening, @floors.size) and @departures[Int(guest)] is none
 }
 
+// Whether a guest is still here though their taxi is due, with nothing to keep them.
+spec fn Night.is_overdue(self, guest: Guest) -> Bool {
+  @departures[Int(guest)] is none
+    and is_taxi_time(guest, @evening, @floors.size)
+    and not hears_a_memory(guest, @mixer)
+    and not @talks.any(talk => takes_part(guest, talk) and is_under_way(talk, @floors.size))
+    and not has_dismissed_taxi(guest, @talks, @floors.size)
+}
+
 spec fn Night.can_talk(self, one: Guest, other: Guest) -> Bool {
   one != other
     and @stances[Int(one)] is :dancing(_)
@@ -303,7 +352,7 @@ fn Night.begin_talk(edit self, one: Guest, other: Guest) -> Bool {
   claim @floors == old @floors
   claim result == (old self).can_talk(one, other)
   claim if result { @talks.size == (old @talks).size + 1 } else { identical(self, old self) }
-  claim @mixer == old @mixer
+  claim @mixer == old @mixer and @departures == old @departures
   claim if result {
     takes_part(one, @talks[@talks.size - 1]) and takes_part(other, @talks[@talks.size - 1])
   }

@@ -3,11 +3,26 @@ import ./evening { passenger_of }
 import ./guests { Guest, Tie }
 import ./night { Night }
 import ./talk { Standing, has_got_on, standing }
+import ./terms { has_dismissed_taxi, is_passenger, is_taxi_time }
 
 pub type Taxi = booked | waiting | sent_away | gone
 
 // What has become of a guest's taxi, if they have one.
 pub fn taxi_of(guest: Guest, night: Night) -> Taxi? {
+  claim (result is none) == (night.evening is :full_house or not is_passenger(guest))
+  claim if result is some(taxi) {
+    taxi
+      == if night.departures[Int(guest)] is not none {
+        Taxi.gone
+      } else if has_dismissed_taxi(guest, night.talks, night.floors.size) {
+        Taxi.sent_away
+      } else if is_taxi_time(guest, night.evening, night.floors.size) {
+        Taxi.waiting
+      } else {
+        Taxi.booked
+      }
+  }
+
   due = try night.evening.taxi_due(guest)
   if night.departure(guest) is not none { return :gone }
   if has_got_on(guest, night.finished_talks()) { return :sent_away }

@@ -118,3 +118,16 @@ spec fn is_past_time(guest: Guest, evening: Evening, minutes: Int, beat: Int) ->
 pub spec fn has_walked_in(guest: Guest, evening: Evening, beat: Int) -> Bool {
   evening is :full_house or is_passenger(guest) or is_past_time(guest, evening, 0, beat)
 }
+
+pub spec fn is_taxi_time(guest: Guest, evening: Evening, beat: Int) -> Bool {
+  is_passenger(guest) and is_past_time(guest, evening, 30, beat)
+}
+
+pub spec fn hears_a_memory(guest: Guest, mixer: Mixer) -> Bool {
+  any record: Record { can_be_heard(record, mixer) and is_in_history(record, guest) }
+}
+
+// Whether a guest has finished a conversation that wasn't a quarrel.
+pub spec fn has_dismissed_taxi(guest: Guest, talks: [Talk], beat: Int) -> Bool {
+  talks.any(talk => takes_part(guest, talk) and not is_quarrel(talk) and talk.start + 32 <= beat)
+}

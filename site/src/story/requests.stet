@@ -3,6 +3,7 @@ import ../rules/evening { Evening }
 import ../rules/guests { Guest, mood_of }
 import ../rules/night { Night }
 import ../rules/records { Record, phrase_beats }
+import ../rules/terms { has_walked_in }
 import ./notebook { Notebook }
 
 // `phrase` is how far into the night it arrives, in Full house.
@@ -49,6 +50,12 @@ fn Request.handed_in(self, evening: Evening) -> Int {
 // The requests that have arrived, and whose writers are still here and haven't heard their record
 // tonight, newest first.
 pub fn waiting(night: Night, notebook: Notebook) -> List<Request> {
+  // No request is from someone who isn't in the hall.
+  claim every request in result {
+    has_walked_in(request.guest, night.evening, night.floors.size)
+      and night.departures[Int(request.guest)] is none
+  }
+
   pile = requests.reversed().filter(request => {
     request.handed_in(night.evening) <= night.beat()
       and night.departure(request.guest) is none

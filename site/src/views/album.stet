@@ -21,7 +21,10 @@ pub view Album() {
       <p class="evening">{evening.title()}</p>
       <p class="score">"{time_at(game.night.beat())} · {mended} of {Tie.all.size} pairs made up"</p>
       <h1 tabindex="-1" autofocus>"Who left with whom"</h1>
-      <p class="thanks">"“{captions.thanks(mended, couples.size, account.absent.size)}” " <span>"Nell & Idris"</span></p>
+      <p class="thanks">
+        "“{captions.thanks(mended, couples.size, account.absent.size)}” "
+        <span>"Nell & Idris"</span>
+      </p>
     </header>
     if not couples.is_empty() {
       <div class="couples">

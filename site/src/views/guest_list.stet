@@ -82,7 +82,9 @@ view Timing(guest: Guest) {
   live taxi = taxi_of(guest, game.night)
 
   if @evening.arrival(guest) is some(beat) {
-    <span class="timing">"{if game.night.has_come(guest) { "Came" } else { "Comes" }} at {time_at(beat)}"</span>
+    <span class="timing">
+      "{if game.night.has_come(guest) { "Came" } else { "Comes" }} at {time_at(beat)}"
+    </span>
   }
   if @evening.taxi_due(guest) is some(beat) and @taxi is some(taxi) {
     <span class="timing">
