@@ -8,8 +8,8 @@ import ./stance { Stance, respond }
 import ./talk { Speaker, Talk, has_got_on, nook_count }
 import ./terms {
   beats_blended, can_be_heard, has_a_try_left, has_dismissed_taxi, has_free_window, has_walked_in,
-  hears_a_memory, is_quarrel, is_taxi_time, have_spoken, is_between, is_cutting, is_in_history,
-  is_small_talk, is_under_way, responds_to, share_a_guest, shared_floor, stirs, takes_part,
+  have_spoken, hears_a_memory, is_between, is_cutting, is_in_history, is_quarrel, is_small_talk,
+  is_taxi_time, is_under_way, responds_to, share_a_guest, shared_floor, stirs, takes_part,
 }
 
 // The night runs from eight until midnight, and each bar of music is a minute of it.
