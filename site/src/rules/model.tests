@@ -206,3 +206,36 @@ test "the model agrees on evenings when taxis wait, are sent away, and outlast a
     chat.guests.any(guest => room.gone.get(guest) == chat.start + 32)
   }))
 }
+
+// A hash of what every guest did on every beat of an improvised night, and of who talked when.
+fn fingerprint(seed: Int, evening: Evening) -> u32 {
+  var night = Night(evening: evening), dice = random.new(seed), story = List<Int>()
+  for _ in 0..night_beats {
+    improvise(edit night, edit dice)
+    night.advance()
+    for stance in night.stances {
+      story.push(match stance {
+        :idle => 0
+        :dancing(record) => 1 + Int(record)
+        :listening(record, beats) => 100 * (1 + beats) + Int(record)
+      })
+    }
+  }
+
+  for went in night.departures { story.push(went else 0) }
+  for talk in night.talks {
+    story.extend([Int(talk.first.guest), Int(talk.second.guest), talk.start, talk.nook])
+  }
+
+  var hash: u32 = 0
+  for number in story { hash = hash *% 31 +% u32(number) }
+  hash
+}
+
+// These were recorded before the game had calls.
+test "a night without a call goes exactly as it always has" {
+  expect List.filled_by(4, seed => fingerprint(seed, :full_house))
+    == [1753748554, 2004149393, 1243569282, 415600382]
+  expect List.filled_by(4, seed => fingerprint(seed, :numbered(seed + 1)))
+    == [2504373701, 2683931691, 3849975195, 561198251]
+}
