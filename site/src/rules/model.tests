@@ -20,6 +20,9 @@ data Room {
   gone: Map<Guest, Int> = Map(),
   people: List<Person> = List.filled(14, Person {}),
   chats: List<Chat> = [],
+  // Who has been called since the last beat.
+  called: List<Guest> = [],
+  calls_used: Int = 0,
 }
 
 fn room_for(evening: Evening) -> Room {
@@ -94,6 +97,20 @@ fn Room.next_to_talk(self) -> [Guest; 2]? {
   none
 }
 
+// A call is used on someone seated in the hall, if it would have them up on the next beat. `decks`
+// is as it would stand then.
+fn Room.call(edit self, guest: Guest, decks: Mixer) {
+  if @calls_used == 3 or @called.has(guest) or @person(guest).is_up { return }
+  if @expected.has(guest) or @current().any(chat => chat.guests.has(guest)) { return }
+  var trial = copy self
+  trial.called.push(guest)
+  trial.advance(decks)
+  if trial.person(guest).is_up {
+    @called.push(guest)
+    @calls_used += 1
+  }
+}
+
 // `decks` is as it stands on the new beat.
 fn Room.advance(edit self, decks: Mixer) {
   @beat += 1
@@ -120,6 +137,8 @@ fn Room.advance(edit self, decks: Mixer) {
 
     if tune is none or is_talking or @expected.has(guest) or @gone.has(guest) {
       @people[Int(guest)] = Person {}
+    } else if @called.has(guest) and drift.abs() <= guest.nerve.tolerance {
+      @people[Int(guest)] = Person { tune, heard: guest.nerve.hesitation, is_up: true }
     } else if was.tune is none or drift.abs() > guest.nerve.tolerance {
       @people[Int(guest)] = Person { tune }
     } else {
@@ -129,6 +148,7 @@ fn Room.advance(edit self, decks: Mixer) {
     }
   }
 
+  @called = []
   window = [0, 1, 2].first_where(each => current.all(chat => chat.window != each)) else return
   [one, other] = @next_to_talk() else return
   their_tunes = [@person(one).tune, @person(other).tune]
@@ -154,9 +174,22 @@ fn improvise(edit night: Night, edit dice: random.Rng) {
   }
 }
 
-fn compare_night(seed: Int, evening: Evening = :full_house) -> Room {
+// This DJ tries anybody's name, and so is mostly refused.
+fn try_calls(edit night: Night, edit room: Room, edit dice: random.Rng) {
+  var decks = copy night.mixer
+  decks.advance()
+  while dice.below(5) == 0 {
+    guest = Guest.all[dice.below(Guest.all.size)]
+    _ = night.call(guest)
+    room.call(guest, decks)
+    expect night.calls_left() == 3 - room.calls_used
+  }
+}
+
+fn compare_night(seed: Int, evening: Evening = :full_house, calls_from: Int = night_beats) -> Room {
   var night = Night(evening: evening), room = room_for(evening), dice = random.new(seed)
-  for _ in 0..night_beats {
+  for beat in 0..night_beats {
+    if beat >= calls_from { try_calls(edit night, edit room, edit dice) }
     improvise(edit night, edit dice)
     night.advance()
     room.advance(night.mixer)
@@ -205,6 +238,23 @@ test "the model agrees on evenings when taxis wait, are sent away, and outlast a
   expect rooms.any(room => room.chats.any(chat => {
     chat.guests.any(guest => room.gone.get(guest) == chat.start + 32)
   }))
+}
+
+type Beat = Int where 0 <= it < night_beats
+
+test "on every beat of a night with calls, the guests do what the plain model says" (
+  seed: u32,
+  evening: Evening,
+  first_call: Beat,
+) {
+  _ = compare_night(seed, evening: evening, calls_from: first_call)
+}
+
+test "the model agrees on nights that use all three calls, early or late" {
+  for seed in 0..12 {
+    evening = if seed % 2 == 0 { Evening.full_house } else { Evening.numbered(seed) }
+    expect compare_night(seed, evening: evening, calls_from: 30 * seed).calls_used == 3
+  }
 }
 
 // A hash of what every guest did on every beat of an improvised night, and of who talked when.

@@ -1,4 +1,5 @@
 // The whole night, a beat at a time. The rules of the game are the claims on `Night`.
+import ./call { Call, Refusal, calls_a_night }
 import ./evening { Evening }
 import ./guests { Guest, Tie }
 import ./matchmaker
@@ -28,6 +29,8 @@ pub type Night {
   pub readonly floors: List<List<Guest>> = [],
   // Every conversation so far, oldest first.
   pub readonly talks: List<Talk> = [],
+  // Every call so far, oldest first.
+  pub readonly calls: List<Call> = [],
 }
   claim @stances.size == Guest.all.size and @departures.size == Guest.all.size
 
@@ -260,6 +263,35 @@ pub fn Night.apply(edit self, move: Move) {
   @mixer.apply(move)
 }
 
+pub fn Night.calls_left(self) -> Int { calls_a_night - @calls.size }
+
+// Whether a guest has been called since the last beat.
+pub fn Night.is_called(self, guest: Guest) -> Bool { @calls.has(Call { guest, beat: @beat() }) }
+
+// Why a guest can't be called just now, or none if a call would have them dancing on the next beat.
+pub fn Night.refusal(self, guest: Guest) -> Refusal? {
+  if @is_called(guest) { return :already_called }
+  if @stance(guest) is :dancing(_) { return :dancing }
+  if @calls_left() == 0 { return :none_left }
+  if not @is_in_hall(guest) { return :away }
+  if @is_talking(guest) { return :talking }
+
+  var next = copy @mixer
+  next.advance()
+  match respond(guest, @stance(guest), next, is_called: true) {
+    :idle => :not_their_song
+    :listening(_, _) => :clash
+    :dancing(_) => none
+  }
+}
+
+// Calls a guest to the floor, or returns why not. A call that's refused uses nothing.
+pub fn Night.call(edit self, guest: Guest) -> Refusal? {
+  refusal = @refusal(guest)
+  if refusal is none { @calls.push(Call { guest, beat: @beat() }) }
+  refusal
+}
+
 // Moves on to the next beat. At most one conversation begins on it.
 pub fn Night.advance(edit self) {
   claim @floors == old @floors + [old @dancers()]
@@ -306,13 +338,14 @@ fn Night.play_beat(edit self) {
   // Someone who's deep in conversation takes no notice of the music.
   is_busy =
     Guest.all.map(guest => @talks.any(talk => talk.has(guest) and talk.is_on_at(@beat() + 1)))
+  is_called = Guest.all.map(guest => @is_called(guest))
   @floors.push(@dancers())
   @mixer.advance()
   beat = @floors.size
   @stances = Guest.all.map(guest => {
     is_away = not @evening.has_come(guest, beat) or @departures[Int(guest)] is not none
     if is_away or is_busy[Int(guest)] { return Stance.idle }
-    respond(guest, @stances[Int(guest)], @mixer)
+    respond(guest, @stances[Int(guest)], @mixer, is_called: is_called[Int(guest)])
   })
 
   // A taxi waits for a song or a conversation, and one that went well sends it away.

@@ -23,8 +23,9 @@ fn stirring_record(guest: Guest, mixer: Mixer) -> Record? {
   if guest.remembers(mixer.playing.record) { mixer.playing.record } else { none }
 }
 
-// What a guest does on this beat, given what they were doing on the last.
-pub fn respond(guest: Guest, stance: Stance, mixer: Mixer) -> Stance {
+// What a guest does on this beat, given what they were doing on the last. A call does away with
+// their time to get up, and with nothing else.
+pub fn respond(guest: Guest, stance: Stance, mixer: Mixer, is_called: Bool = false) -> Stance {
   claim every record: Record { responds_to(record, result) == stirs(record, guest, mixer) }
   claim if result is :idle {
     every record: Record {
@@ -40,6 +41,7 @@ pub fn respond(guest: Guest, stance: Stance, mixer: Mixer) -> Stance {
 
   record = stirring_record(guest, mixer) else return :idle
   if mixer.drift().abs() > guest.nerve.tolerance { return :listening(record, 0) }
+  if is_called { return :dancing(record) }
   match stance {
     :idle => :listening(record, 0)
     :listening(_, beats) if beats + 1 < guest.nerve.hesitation => :listening(record, beats + 1)
