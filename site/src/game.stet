@@ -6,6 +6,7 @@ import widgets/dialog
 import ./music/instruments { Note }
 import ./music/mix
 import ./rules/evening { Evening, evening_named }
+import ./rules/guests { Guest }
 import ./rules/mixer { Length, Move }
 import ./rules/night { Night }
 import ./saved
@@ -101,6 +102,8 @@ pub fn toggle_headphones() {
 
 // The DJ can still get ready while the night is paused.
 pub fn make(move: Move) { @night.apply(move) }
+
+pub fn call(guest: Guest) { _ = @night.call(guest) }
 
 pub fn choose_length(choice: Length) {
   if @night.mixer.blend is none { @length = choice }

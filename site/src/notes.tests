@@ -72,7 +72,9 @@ test "the keyboard can find out who a guest is, and what a record means to them"
   wait(1s)
   tab.focus(role(:tabpanel))
   var tips = List<Text>()
-  for _ in 0..3 {
+
+  // Two of these stops are the buttons that call Mo and Geoff.
+  for _ in 0..5 {
     tab.press("tab")
     wait(1s)
     tips += tab.texts(role(:tooltip))

@@ -1,4 +1,5 @@
 // The pairs who should talk, and what the DJ has learned about each of them.
+import icons { Icon }
 import ../game
 import ../rules/guests { Guest, Tie, mood_of }
 import ../rules/records { Record }
@@ -6,6 +7,7 @@ import ../rules/talk { Standing }
 import ../rules/taxis { Taxi, by_urgency, prospects, taxi_of }
 import ../story/gossip { gossip_about }
 import ./figure { Portrait }
+import ./microphone { CallButton }
 import ./moods { mood_color }
 import ./sleeve { Sleeve }
 import ./top_bar { time_at }
@@ -47,7 +49,10 @@ view Pair(tie: Tie) {
 
 view History(guest: Guest) {
   <div class="history">
-    <Portrait guest={guest}/>
+    <CallButton guest={guest} aria-label="Call {guest.called}">
+      <Portrait guest={guest}/>
+      <span class="mic"><Icon name={icons.mic}/></span>
+    </CallButton>
     <strong tabindex="0" data-tip="{guest.called} is {guest.role}">
       {guest.called}
       if guest.nerve == :shy { " " <small>"shy"</small> }

@@ -1,7 +1,7 @@
 .hall {
   grid-area: hall;
   display: grid;
-  grid-template: minmax(0, 1fr) auto / minmax(0, 1fr);
+  grid-template: minmax(0, 1fr) auto auto / minmax(0, 1fr);
   overflow: hidden;
   border-radius: 12px;
 }
@@ -51,7 +51,7 @@ text { text-anchor: middle; }
 
 /* On a narrow screen the wall is taller, to make room for what's being said. */
 @media (width < 64rem) {
-  :root { --hall-height: calc((100vw - 1rem) * 460 / 960 + var(--headroom, 0rem) + var(--curb-height, 0rem)); }
+  :root { --hall-height: calc((100vw - 1rem) * 460 / 960 + var(--headroom, 0rem) + var(--microphone-height) + var(--curb-height, 0rem)); }
   .hall { height: var(--hall-height); }
   .indoors { place-items: end center; }
 }

@@ -9,6 +9,7 @@ import ./colors { color_of }
 import ./figure { Figure }
 import ./curb { Curb }
 import ./looks { look_of }
+import ./microphone { Microphone }
 import ./places { meeting_place, place_of, seat_of }
 import ./room
 
@@ -43,6 +44,7 @@ pub view Hall() {
         }
       </div>
     </div>
+    <Microphone/>
     if game.night.evening != :full_house { <Curb/> }
   </section>
 }

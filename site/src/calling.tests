@@ -1,0 +1,98 @@
+// Calls, as they're made on the page.
+import test_tabs { BrowserTab, css, role, wait }
+import ./player {
+  SilentSpeakers, bring_in, call_it_a_night, cut_to, dancers, start_evening, start_night, time,
+  wait_until,
+}
+import ./speakers { Speakers }
+
+with test_tabs, Speakers = SilentSpeakers {}
+
+fn calls_left(tab: BrowserTab) -> Text { tab.texts(css(".calls-left")).join("") }
+
+fn talkers(tab: BrowserTab) -> Int { tab.count(css(".guest.talking")) }
+
+// The speakers are sent each beat as it begins.
+fn wait_beats(count: Int) {
+  target = Speakers.play_beat.calls.size + count
+  while Speakers.play_beat.calls.size < target { wait(100ms) }
+}
+
+// This stops on the first beat of 8:07, when Kit, Winston and Walt are listening.
+fn cut_to_cherry_cola() -> BrowserTab {
+  tab = start_night()
+  wait_until(tab, "8:05 pm")
+  cut_to(tab, "Cherry Cola")
+  wait_until(tab, "8:07 pm")
+  tab
+}
+
+test "Kit is called from the guest list, talks to Juno, and leaves with Juno" {
+  tab = start_night()
+  wait_until(tab, "8:05 pm")
+  bring_in(tab, "Cherry Cola", 1200)
+  wait_until(tab, "8:07 pm")
+  expect calls_left(tab) == "3 calls left"
+  tab.click("Call Kit")
+  expect calls_left(tab) == "2 calls left" and not dancers(tab).has("Kit ’66")
+  wait_beats(1)
+  expect dancers(tab) == ["Geoff ’78", "Bev ’66", "Juno ’78", "Kit ’66"]
+  wait_until(tab, "8:11 pm")
+  expect dancers(tab)[3..] == ["Kit ’66", "Winston ’66", "Walt ’66"] and talkers(tab) == 0
+  wait_beats(1)
+  expect tab.texts(css(".bubble b")) == ["Juno, giddy"] and talkers(tab) == 2
+  call_it_a_night(tab)
+  expect tab.texts(css(".couple h3")) == ["Juno & Kit"]
+}
+
+test "calls in a pause wait for Play, there's no fourth, and a new night has three again" {
+  tab = cut_to_cherry_cola()
+  tab.click("Pause")
+  for (name, left) in [
+    ("Kit", "2 calls left"),
+    ("Kit", "2 calls left"),
+    ("Winston", "1 call left"),
+    ("Walt", "No calls left"),
+  ] {
+    tab.click("Call {name}")
+    expect calls_left(tab) == left
+  }
+
+  wait(1m)
+  expect time(tab) == "8:07 pm" and tab.count(css(".paused")) == 1 and dancers(tab) == ["Bev ’66"]
+  expect tab.count(css(".history .called")) == 3
+  tab.click("Play")
+  wait(1m / 122 + 50ms)
+  expect dancers(tab) == ["Bev ’66", "Kit ’66", "Winston ’66", "Walt ’66"]
+
+  wait_until(tab, "8:10 pm")
+  cut_to(tab, "Neon Telephone")
+  wait_until(tab, "8:15 pm")
+  cut_to(tab, "Whistle Me Home")
+  wait_until(tab, "8:17 pm")
+  tab.click("Call Walt")
+  while not dancers(tab).has("Walt ’69") { wait(100ms) }
+  expect time(tab) == "8:21 pm" and calls_left(tab) == "No calls left"
+  call_it_a_night(tab)
+  tab.click("Play the night again")
+  expect calls_left(tab) == "3 calls left"
+}
+
+test "the guest list offers to call just those whom a call would get up" {
+  tab = cut_to_cherry_cola()
+  expect tab.texts(css(".history:has(> button[aria-disabled=false]) strong"))
+    == ["Kit shy", "Winston shy", "Walt shy"]
+}
+
+test "a call's button keeps the focus as its guest gets up, and as their pair moves down the list" {
+  tab = start_evening()
+  wait_until(tab, "8:18 pm")
+  bring_in(tab, "Cherry Cola", 1200)
+  wait_until(tab, "8:21 pm")
+  tab.press_in("Call Kit", "enter")
+  wait_beats(1)
+  expect dancers(tab).has("Kit ’66") and tab.is_focused("Call Kit")
+  wait_until(tab, "8:34 pm")
+  expect tab.texts(css(".pair:nth-child(7) .timing"))[0] == "Taxi 8:50 pm, sent away"
+  expect tab.is_focused("Call Kit") and calls_left(tab) == "2 calls left"
+}

@@ -1,0 +1,28 @@
+// The DJ's microphone, under the picture of the hall, and the buttons that call a guest on it.
+import icons { Icon }
+import ../game
+import ../rules/guests { Guest }
+
+pub view Microphone() {
+  live left = game.night.calls_left()
+
+  <div class="microphone">
+    <p class="calls-left" class.spent={@left == 0} role="status">
+      <Icon name={icons.mic}/>
+      if @left == 0 { "No calls left" } else { "{@left.with_noun("call", "calls")} left" }
+    </p>
+  </div>
+}
+
+// It's never `disabled`, which would take the focus from it as soon as it had been pressed.
+pub view CallButton(guest: Guest, children: view(), ...button) {
+  <button
+    class="plain"
+    class.called={game.night.is_called(guest)}
+    aria-disabled={game.night.refusal(guest) is not none}
+    on.click={game.call(guest)}
+    ...
+  >
+    children()
+  </button>
+}
