@@ -10,6 +10,8 @@ with test_tabs, Speakers = SilentSpeakers {}
 
 fn calls_left(tab: BrowserTab) -> Text { tab.texts(css(".calls-left")).join("") }
 
+fn said(tab: BrowserTab) -> List<Text> { tab.texts(css(".hall [role=log].said p")) }
+
 fn talkers(tab: BrowserTab) -> Int { tab.count(css(".guest.talking")) }
 
 // The speakers are sent each beat as it begins.
@@ -71,6 +73,7 @@ test "calls in a pause wait for Play, there's no fourth, and a new night has thr
   cut_to(tab, "Whistle Me Home")
   wait_until(tab, "8:17 pm")
   tab.click("Call Walt")
+  expect said(tab) == ["You’ve made tonight’s three calls."]
   while not dancers(tab).has("Walt ’69") { wait(100ms) }
   expect time(tab) == "8:21 pm" and calls_left(tab) == "No calls left"
   call_it_a_night(tab)
@@ -95,4 +98,51 @@ test "a call's button keeps the focus as its guest gets up, and as their pair mo
   wait_until(tab, "8:34 pm")
   expect tab.texts(css(".pair:nth-child(7) .timing"))[0] == "Taxi 8:50 pm, sent away"
   expect tab.is_focused("Call Kit") and calls_left(tab) == "2 calls left"
+}
+
+test "the DJ's words show for five seconds, paused or not, and a refusal doesn't cut them short" {
+  tab = cut_to_cherry_cola()
+  if each(false, true) { tab.click("Pause") }
+  expect said(tab).is_empty()
+  tab.click("Call Kit")
+  expect said(tab) == ["Kit, this one’s for you!"]
+  wait(3s)
+  tab.click("Call Bev")
+  wait(1900ms)
+  expect said(tab) == ["Kit, this one’s for you!", "Bev is already dancing."]
+  wait(200ms)
+  expect said(tab) == ["Bev is already dancing."]
+  wait(3s)
+  expect said(tab).is_empty()
+}
+
+test "a call soon after another adds its name, and a new night begins with nothing said" {
+  tab = cut_to_cherry_cola()
+  for name in ["Kit", "Kit"] { tab.click("Call {name}") }
+  expect said(tab) == ["Kit, this one’s for you!", "Kit has heard you."]
+  wait(3s)
+  tab.click("Call Walt")
+  wait(3s)
+  expect said(tab) == ["Kit and Walt, this one’s for you!"]
+  tab.click("Call Mo")
+  call_it_a_night(tab)
+  tab.click("Next evening")
+  expect said(tab).is_empty() and calls_left(tab) == "3 calls left"
+}
+
+test "a call that couldn't work says why, and uses nothing" {
+  tab = start_evening()
+  bring_in(tab, "Neon Telephone", 1180, length: "4 phrases")
+  wait_until(tab, "8:06 pm")
+  tab.type("Speed of the next record", "1030")
+  wait_until(tab, "8:07 pm")
+  for (name, why) in [
+    ("Kit", "Kit isn’t in the hall."),
+    ("Mo", "Mo is busy talking."),
+    ("Walt", "Walt needs one of their records."),
+    ("Tom", "Tom won’t dance to a clash."),
+  ] {
+    tab.click("Call {name}")
+    expect said(tab) == [why] and calls_left(tab) == "3 calls left"
+  }
 }

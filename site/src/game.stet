@@ -12,6 +12,7 @@ import ./rules/night { Night }
 import ./saved
 import ./speakers { Speakers }
 import ./story/notebook { Notebook }
+import ./story/patter { explain }
 
 pub type Phase = arriving | playing | paused | over
 
@@ -22,6 +23,12 @@ pub var notebook = Notebook(known: saved.memories())
 
 // How long the next blend is to be.
 pub var length = Length.two_phrases
+
+// Whom the DJ has just named, and why a call has just been refused. Each shows for a few seconds.
+pub var named: List<Guest> = []
+pub var setback: Text? = none
+
+const words_time = 5s
 
 // These change what the player hears, and not what the guests do.
 pub var is_muted = false
@@ -81,6 +88,8 @@ pub fn start_over(evening: Evening) {
   }
 
   @notebook.turn_page()
+  @named = []
+  @setback = none
   @length = :two_phrases
   @wears_headphones = false
   @phase = :arriving
@@ -103,7 +112,30 @@ pub fn toggle_headphones() {
 // The DJ can still get ready while the night is paused.
 pub fn make(move: Move) { @night.apply(move) }
 
-pub fn call(guest: Guest) { _ = @night.call(guest) }
+pub fn call(guest: Guest) {
+  if @night.call(guest) is some(refusal) {
+    show_setback(explain(refusal, guest))
+  } else {
+    @setback = none
+    announce(guest)
+  }
+}
+
+action announce(guest: Guest) {
+  restart if running
+
+  if not @named.has(guest) { @named.push(guest) }
+  await sleep(words_time)
+  @named = []
+}
+
+action show_setback(words: Text) {
+  restart if running
+
+  @setback = words
+  await sleep(words_time)
+  @setback = none
+}
 
 pub fn choose_length(choice: Length) {
   if @night.mixer.blend is none { @length = choice }

@@ -2,6 +2,7 @@
 import icons { Icon }
 import ../game
 import ../rules/guests { Guest }
+import ../story/patter { dedication }
 
 pub view Microphone() {
   live left = game.night.calls_left()
@@ -11,6 +12,13 @@ pub view Microphone() {
       <Icon name={icons.mic}/>
       if @left == 0 { "No calls left" } else { "{@left.with_noun("call", "calls")} left" }
     </p>
+    <div class="said" role="log" aria-label="Your microphone">
+      if not game.named.is_empty() {
+        words = dedication(game.named)
+        <p class="dedication" key={words}>{words}</p>
+      }
+      if game.setback is some(words) { <p class="setback" key={words}>{words}</p> }
+    </div>
   </div>
 }
 
