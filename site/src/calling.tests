@@ -1,9 +1,10 @@
 // Calls, as they're made on the page.
-import test_tabs { BrowserTab, css, role, wait }
+import test_tabs { BrowserTab, css, open_tab, wait }
 import ./player {
   SilentSpeakers, bring_in, call_it_a_night, cut_to, dancers, start_evening, start_night, time,
   wait_until,
 }
+import ./rules/guests { Guest }
 import ./speakers { Speakers }
 
 with test_tabs, Speakers = SilentSpeakers {}
@@ -145,4 +146,33 @@ test "a call that couldn't work says why, and uses nothing" {
     tab.click("Call {name}")
     expect said(tab) == [why] and calls_left(tab) == "3 calls left"
   }
+}
+
+test "a dancer can't be called, and Tom is called by pressing him in the hall" {
+  tab = start_night()
+  wait_until(tab, "8:05 pm")
+  for label in ["Call Geoff", "Call Geoff to the floor"] { tab.click(label) }
+  expect said(tab) == ["Geoff is already dancing."] and calls_left(tab) == "3 calls left"
+  cut_to(tab, "Neon Telephone")
+  wait_until(tab, "8:06 pm")
+  tab.click("Call Tom to the floor")
+  expect said(tab) == ["Tom, this one’s for you!"] and calls_left(tab) == "2 calls left"
+  wait_beats(1)
+  expect dancers(tab) == ["Tom ’84"] and tab.is_focused("Call Tom to the floor")
+  wait_beats(1)
+  expect dancers(tab) == ["Mo ’84", "Tom ’84"]
+  wait_beats(3)
+  expect dancers(tab) == ["Mo ’84", "Tom ’84"]
+  wait_beats(1)
+  expect dancers(tab) == ["Mo ’84", "Tom ’84", "Lenny ’84"] and time(tab) == "8:07 pm"
+}
+
+test "only those who are in the hall can be pressed there" {
+  tab = start_evening()
+  expect Guest.all.filter(guest => tab.is_visible("Call {guest.called} to the floor"))
+    == [Guest.mo, :geoff, :tom, :bev, :juno, :winston, :ray, :walt]
+}
+
+test "the instructions explain calls" {
+  expect open_tab("/").has_text(css("dialog"), "Three times a night you can call a guest by name")
 }

@@ -1,7 +1,8 @@
-import test_tabs { BrowserTab, css, open_tab, role, wait }
+import test_tabs { BrowserTab, css, open_blank_tab, open_tab, role, wait }
 import ./player {
   SilentSpeakers, bring_in, call_it_a_night, cut_to, start_evening, start_night, time, wait_until,
 }
+import ./rules/guests { Guest }
 import ./speakers { Speakers }
 
 with test_tabs, Speakers = SilentSpeakers {}
@@ -98,5 +99,28 @@ test "on a phone, the choice of evening and the button that starts it need no sc
   for label in ["Evening", "Start the night"] {
     box = tab.bounding_box(label)
     expect box.y + box.height <= 680.0
+  }
+}
+
+test "in any window, a finger on a guest calls that guest, whether they're seated or dancing" {
+  set_time_limit(2m)
+
+  tab = open_blank_tab()
+  tab.add_touch_screen()
+  tab.set_reduced_motion(true)
+  tab.set_frame_rate(1)
+  tab.resize(each(320, 1280), 800)
+  tab.visit("/")
+  tab.click("Start the night")
+  wait(4s)
+  tab.click("Pause")
+  (stage, notice) = (tab.bounding_box(css(".stage")), tab.bounding_box(css(".paused")))
+  expect tab.bounding_boxes(css(".guest:not(.dancing) .body")).all(box => not box.overlaps(notice))
+  for guest in Guest.all {
+    body = tab.bounding_box(css("[data-guest={guest.name}] .body"))
+    (x, y) = (body.x + body.width / 2.0, body.y + body.height / 2.0)
+    tab.finger_down(css(".stage"), x - stage.x, y - stage.y)
+    tab.finger_up()
+    expect tab.texts(css(".said p")).join("").starts_with("{guest.called} ")
   }
 }

@@ -11,7 +11,7 @@
 svg { display: block; width: 100%; overflow: visible; }
 text { text-anchor: middle; }
 
-.paused { position: absolute; top: 45%; left: 50%; width: max-content; max-width: 90%; margin: 0; padding: 0.15rem 0.9rem; translate: -50% 0; border-radius: 1rem; background: #170c1de6; color: var(--gold); font-size: 0.82rem; }
+.paused { position: absolute; top: 45%; left: 50%; width: max-content; max-width: 90%; margin: 0; padding: 0.15rem 0.9rem; translate: -50% 0; border-radius: 1rem; background: #170c1de6; color: var(--gold); font-size: 0.82rem; pointer-events: none; }
 
 .chair { fill: #7d2f5a; stroke: #a67c45; stroke-width: 2.5; }
 .tablecloth { fill: #cdb9d2; }
@@ -22,12 +22,19 @@ text { text-anchor: middle; }
 .spotlight { opacity: 0.7; }
 .humming { font-size: 22px; }
 
+/* It covers a guest and their place card, and just meets their neighbors'. */
+.reach { position: absolute; width: calc(100% * 56 / 960); height: calc(100% * 80 / 460); translate: -50% -90%; }
+.reach > :global(button) { display: block; width: 100%; min-width: 0; height: 100%; min-height: 0; border-radius: 20%; }
+.reach > :global([aria-disabled=false]:hover) { box-shadow: 0 0 0 2px var(--gold); }
+.reach > :global(.called) { box-shadow: 0 0 0 2px #ff9cc4; }
+
 .courage circle { fill: #1d1024; stroke: #6b5476; stroke-width: 4; }
 .courage .gathered { fill: none; stroke: var(--gold); rotate: -90deg; transition: stroke-dasharray var(--beat) linear; }
 .courage path { stroke: var(--cream); stroke-width: 3; stroke-linecap: round; }
 
 @media (prefers-reduced-motion: no-preference) {
   .guest { transition: translate 1.1s ease-in-out, opacity 0.3s; }
+  .reach { transition: left 1.1s ease-in-out, top 1.1s ease-in-out; }
   .gone { transition: translate 2s ease-in, opacity 0.3s 1.7s, visibility 2s; }
   .expected { transition: none; }
 
@@ -61,6 +68,9 @@ text { text-anchor: middle; }
   .place-card { font-size: 15px; }
   .name-tag { font-size: 19px; }
   .name-tag tspan { display: none; }
+
+  /* It stays over the floor, so that the seated guests can be seen and called. */
+  .paused { max-width: 60%; font-size: 0.75rem; line-height: 1.25; text-align: center; }
 }
 
 /* The browser scrolls whatever takes the focus into the room that's left below the pinned hall. */

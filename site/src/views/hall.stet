@@ -9,7 +9,7 @@ import ./colors { color_of }
 import ./figure { Figure }
 import ./curb { Curb }
 import ./looks { look_of }
-import ./microphone { Microphone }
+import ./microphone { CallButton, Microphone }
 import ./places { meeting_place, place_of, seat_of }
 import ./room
 
@@ -38,6 +38,9 @@ pub view Hall() {
           for guest in Guest.all { <PlaceCard guest={guest}/> }
           for tie in Tie.all { <Courage tie={tie}/> }
         </svg>
+        for guest in Guest.all {
+          if game.night.is_in_hall(guest) { <Reach guest={guest}/> }
+        }
         <Bubbles/>
         if game.phase == :paused {
           <p class="paused" role="status">"Paused. Take your time choosing the next record."</p>
@@ -95,6 +98,15 @@ view Person(guest: Guest) {
       :idle => {}
     }
   </g>
+}
+
+// A clear button that follows a guest about. The keyboard has the guest list's, so Tab skips it.
+view Reach(guest: Guest) {
+  live place = place_of(guest, game.night)
+
+  <div class="reach" style.left="{F64(@place.x) / 9.6}%" style.top="{F64(@place.y) / 4.6}%">
+    <CallButton guest={guest} tabindex="-1" aria-label="Call {guest.called} to the floor"/>
+  </div>
 }
 
 // A dancer is labeled with the year that they've gone back to.

@@ -34,7 +34,7 @@ pub view Welcome() {
       <li><b>"Match its speed"</b> " to the one that’s playing, or dancers will sit down."</li>
       <li>
         <b>"Blend the two."</b>
-        " People who dance together for a full phrase of 16 beats may finally talk. The shy need a longer blend."
+        " People who dance together for a full phrase of 16 beats may finally talk. The shy need a longer blend, or a call."
       </li>
     </ol>
     <div class="moods">
@@ -59,6 +59,9 @@ pub view Welcome() {
         if @is_under_way { "Back to the floor" } else { "Start the night" }
       </button>
     </div>
+    <p class="hint">
+      "Three times a night you can call a guest by name, by pressing them in the hall or in the guest list. If one of their records is playing, they’re dancing on the very next beat."
+    </p>
     <p class="hint">
       "In a numbered evening one of each pair comes late, and the other’s taxi is due 30 minutes later. It waits only while they’re talking or one of their records is playing. Any talk that isn’t a quarrel sends it away."
     </p>
