@@ -124,3 +124,57 @@ test "in any window, a finger on a guest calls that guest, whether they're seate
     expect tab.texts(css(".said p")).join("").starts_with("{guest.called} ")
   }
 }
+
+// The DJ's words are in view in the hall, and clear of all else that's there.
+fn expect_readable_words(tab: BrowserTab) {
+  (hall, strip) = (tab.bounding_box(css(".hall")), tab.bounding_box(css(".microphone")))
+  expect not tab.overflows_horizontally(css("html, .microphone, .said, .said p, .pair, .history"))
+  expect 0.0 <= strip.y and strip.y + strip.height <= min(hall.y + hall.height + 0.5, 800.0)
+  others = tab.bounding_boxes(css(".stage, .bubble, .paused, .curb"))
+  lines = tab.bounding_boxes(css(".microphone p"))
+  for at, box in lines {
+    expect strip.x <= box.x and box.x + box.width <= strip.x + strip.width
+    expect strip.y <= box.y and box.y + box.height <= strip.y + strip.height
+    expect (others + lines[..at]).all(other => not other.overlaps(box))
+  }
+}
+
+test "on a phone, Kit is called by keyboard, the focus stays, and the DJ's words can be read" {
+  set_time_limit(2m)
+
+  tab = start_night()
+  tab.set_frame_rate(1)
+  tab.resize(390, 800)
+  wait_until(tab, "8:05 pm")
+  bring_in(tab, "Cherry Cola", 1200)
+  wait_until(tab, "8:07 pm")
+  while not tab.is_focused("Call Kit") { tab.press("tab") }
+  (stage, button) = (tab.bounding_box(css(".stage")), tab.bounding_box("Call Kit"))
+  tab.press("enter")
+  wait(500ms)
+  expect tab.count(css("[data-guest=kit].dancing")) == 1 and tab.is_focused("Call Kit")
+  expect tab.is_visible("Kit, this one’s for you!") and tab.is_visible("2 calls left")
+  expect_readable_words(tab)
+  expect tab.bounding_box(css(".stage")) == stage and tab.bounding_box("Call Kit") == button
+  expect not button.overlaps(tab.bounding_box(css(".hall"))) and button.y + button.height <= 800.0
+  wait_until(tab, "8:12 pm")
+  expect tab.texts(css(".bubble b")) == ["Juno, giddy"] and tab.is_focused("Call Kit")
+}
+
+test "three long names and a refusal fit any window, beside the curb and the pause notice" {
+  set_time_limit(2m)
+
+  // Odette comes at 8:00 in this evening.
+  tab = start_evening(number: 5)
+  cut_to(tab, "Sunday Ferry")
+  wait_until(tab, "8:01 pm")
+  tab.click("Pause")
+  for name in ["Winston", "Odette", "Ray", "Juno"] { tab.click("Call {name}") }
+  expect tab.texts(css(".said p"))
+    == ["Winston, Odette and Ray, this one’s for you!", "You’ve made tonight’s three calls."]
+  for width in [320, 390, 700, 1280] {
+    tab.resize(width, 800)
+    expect_readable_words(tab)
+    expect_a_tidy_hall(tab)
+  }
+}
