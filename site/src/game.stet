@@ -113,6 +113,9 @@ pub fn toggle_headphones() {
 pub fn make(move: Move) { @night.apply(move) }
 
 pub fn call(guest: Guest) {
+  // There's no voice, and the music doesn't change.
+  claim never uses Speakers
+
   if @night.call(guest) is some(refusal) {
     show_setback(explain(refusal, guest))
   } else {

@@ -11,6 +11,7 @@ import ./terms {
   beats_blended, can_be_heard, has_a_try_left, has_dismissed_taxi, has_free_window, has_walked_in,
   have_spoken, hears_a_memory, is_between, is_cutting, is_in_history, is_quarrel, is_small_talk,
   is_taxi_time, is_under_way, responds_to, share_a_guest, shared_floor, stirs, takes_part,
+  hears_a_clash, takes_usual_time, was_called,
 }
 
 // The night runs from eight until midnight, and each bar of music is a minute of it.
@@ -179,8 +180,13 @@ pub type Night {
     }
   }
 
+  // No night has more than three calls, and none is ever given back.
+  claim @calls.size <= 3
+  claim every method { @calls.starts_with(old @calls) }
+  claim every method except [call] { @calls == old @calls }
+
 pub fn Night.new(evening: Evening = :full_house) -> Night {
-  claim result.evening == evening
+  claim result.evening == evening and result.calls.is_empty()
 
   Night {
     evening,
@@ -263,13 +269,19 @@ pub fn Night.apply(edit self, move: Move) {
   @mixer.apply(move)
 }
 
-pub fn Night.calls_left(self) -> Int { calls_a_night - @calls.size }
+pub fn Night.calls_left(self) -> Int {
+  claim result == 3 - @calls.size
+
+  calls_a_night - @calls.size
+}
 
 // Whether a guest has been called since the last beat.
 pub fn Night.is_called(self, guest: Guest) -> Bool { @calls.has(Call { guest, beat: @beat() }) }
 
 // Why a guest can't be called just now, or none if a call would have them dancing on the next beat.
 pub fn Night.refusal(self, guest: Guest) -> Refusal? {
+  claim (result is none) == @can_be_called(guest)
+
   if @is_called(guest) { return :already_called }
   if @stance(guest) is :dancing(_) { return :dancing }
   if @calls_left() == 0 { return :none_left }
@@ -287,6 +299,13 @@ pub fn Night.refusal(self, guest: Guest) -> Refusal? {
 
 // Calls a guest to the floor, or returns why not. A call that's refused uses nothing.
 pub fn Night.call(edit self, guest: Guest) -> Refusal? {
+  claim (result is none) == (old self).can_be_called(guest)
+  claim if result is none {
+    identical(self, Night { ..old self, calls: old @calls + [Call { guest, beat: @floors.size }] })
+  } else {
+    identical(self, old self)
+  }
+
   refusal = @refusal(guest)
   if refusal is none { @calls.push(Call { guest, beat: @beat() }) }
   refusal
@@ -317,6 +336,16 @@ pub fn Night.advance(edit self) {
   // Nobody outstays their taxi without a reason.
   claim every guest: Guest { not @is_overdue(guest) }
 
+  // Someone who has just been called gets up, unless the DJ has since cut their record off.
+  // Everyone else takes their usual time, whatever calls were made before.
+  claim every guest: Guest {
+    if was_called(guest, @calls, (old @floors).size) {
+      if (old self).would_get_up(guest) { @stances[Int(guest)] is :dancing(_) }
+    } else {
+      takes_usual_time(guest, (old @stances)[Int(guest)], @stances[Int(guest)], @mixer)
+    }
+  }
+
   @play_beat()
   for (one, other) in matchmaker.pairs(self) {
     if @begin_talk(one, other) { return }
@@ -333,6 +362,14 @@ fn Night.play_beat(edit self) {
       or every record: Record {
         responds_to(record, @stances[Int(guest)]) == stirs(record, guest, @mixer)
       }
+  }
+
+  claim every guest: Guest {
+    if was_called(guest, @calls, (old @floors).size) {
+      if (old self).would_get_up(guest) { @stances[Int(guest)] is :dancing(_) }
+    } else {
+      takes_usual_time(guest, (old @stances)[Int(guest)], @stances[Int(guest)], @mixer)
+    }
   }
 
   // Someone who's deep in conversation takes no notice of the music.
@@ -368,6 +405,21 @@ spec fn Night.is_overdue(self, guest: Guest) -> Bool {
     and not hears_a_memory(guest, @mixer)
     and not @talks.any(talk => takes_part(guest, talk) and is_under_way(talk, @floors.size))
     and not has_dismissed_taxi(guest, @talks, @floors.size)
+}
+
+spec fn Night.can_be_called(self, guest: Guest) -> Bool {
+  @calls.size < 3 and not was_called(guest, @calls, @floors.size) and @would_get_up(guest)
+}
+
+// Whether a guest is seated in the hall, and the next beat has a record of theirs and no clash.
+spec fn Night.would_get_up(self, guest: Guest) -> Bool {
+  var next = copy @mixer
+  next.advance()
+  @stances[Int(guest)] is not :dancing(_)
+    and @is_present(guest)
+    and not @talks.any(talk => takes_part(guest, talk) and is_under_way(talk, @floors.size))
+    and hears_a_memory(guest, next)
+    and not hears_a_clash(guest, next)
 }
 
 spec fn Night.can_talk(self, one: Guest, other: Guest) -> Bool {

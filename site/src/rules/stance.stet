@@ -2,7 +2,7 @@
 import ./guests { Guest }
 import ./mixer { Mixer }
 import ./records { Record }
-import ./terms { can_be_heard, is_in_history, responds_to, stirs }
+import ./terms { can_be_heard, hears_a_clash, is_in_history, responds_to, stirs, takes_usual_time }
 
 // A guest who's listening has recognized a record, and has heard `beats` of it from their seat.
 pub type Stance = idle | listening(record: Record, beats: Int) | dancing(record: Record)
@@ -38,6 +38,9 @@ pub fn respond(guest: Guest, stance: Stance, mixer: Mixer, is_called: Bool = fal
   claim if stance is :dancing(_) and result is :listening(_, _) {
     mixer.drift().abs() > guest.nerve.tolerance
   }
+
+  claim is_called or takes_usual_time(guest, stance, result, mixer)
+  claim if is_called and result is :listening(_, _) { hears_a_clash(guest, mixer) }
 
   record = stirring_record(guest, mixer) else return :idle
   if mixer.drift().abs() > guest.nerve.tolerance { return :listening(record, 0) }

@@ -1,6 +1,8 @@
 // The words that the claims are written in, spelled out from the brief and README.md. They read the
-// tables of moods, ties and running orders, but none of the code's helpers or constants, so that a
-// slip in one of those can't change a claim as well. Keep it that way, however alike the two look.
+// tables of moods, nerves, ties and running orders, but none of the code's helpers or constants, so
+// that a slip in one of those can't change a claim as well. Keep it that way, however alike the two
+// look.
+import ./call { Call }
 import ./evening { Evening, arrival_minute }
 import ./guests { Guest, Mood, Tie, mood_of }
 import ./mixer { Mixer }
@@ -130,4 +132,25 @@ pub spec fn hears_a_memory(guest: Guest, mixer: Mixer) -> Bool {
 // Whether a guest has finished a conversation that wasn't a quarrel.
 pub spec fn has_dismissed_taxi(guest: Guest, talks: [Talk], beat: Int) -> Bool {
   talks.any(talk => takes_part(guest, talk) and not is_quarrel(talk) and talk.start + 32 <= beat)
+}
+
+pub spec fn was_called(guest: Guest, calls: [Call], beat: Int) -> Bool {
+  calls.any(call => call.guest == guest and call.beat == beat)
+}
+
+pub spec fn hears_a_clash(guest: Guest, mixer: Mixer) -> Bool {
+  mixer.blend is some(blend) and blend.drift.abs() > guest.nerve.tolerance
+}
+
+// How a guest who responds to the music gets from one beat to the next, if nobody calls them. They
+// count the beats that they hear, from 0 again after a clash, and get up when they've had enough.
+pub spec fn takes_usual_time(guest: Guest, before: Stance, after: Stance, mixer: Mixer) -> Bool {
+  after is :idle
+    or if before is :idle or hears_a_clash(guest, mixer) {
+      after is :listening(_, 0)
+    } else if before is :listening(_, heard) and heard + 1 < guest.nerve.hesitation {
+      after is :listening(_, beats) and beats == heard + 1
+    } else {
+      after is :dancing(_)
+    }
 }
