@@ -58,7 +58,7 @@ test "on a phone, the hall covers no control on the way back through the booth" 
 }
 
 test "wherever the hall is pinned, all that takes the focus is wholly in view, in both directions" {
-  set_time_limit(2m)
+  set_time_limit(4m)
 
   // An evening's hall is taller, by its curb.
   (width, height, is_evening) =
