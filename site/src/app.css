@@ -13,6 +13,9 @@
   padding: 0.5rem 0.75rem;
 }
 
+/* With both the curb and the microphone under it, the picture would get too small for the speech. */
+.night:has(:global(.curb)) { min-height: calc(41rem + var(--microphone-height)); }
+
 aside { grid-area: side; display: grid; grid-template-rows: minmax(0, 2fr) minmax(0, 3fr); gap: 0.5rem; contain: size; }
 
 @media (width < 64rem) {

@@ -178,3 +178,10 @@ test "three long names and a refusal fit any window, beside the curb and the pau
     expect_a_tidy_hall(tab)
   }
 }
+
+test "in a short window, the microphone leaves the picture tall enough for what's said" {
+  tab = if each(false, true) { start_evening() } else { start_night() }
+  tab.resize(1024, 600)
+  tab.click("Cue Neon Telephone")
+  expect tab.bounding_box(css(".stage")).height >= 270.0
+}
