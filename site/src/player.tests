@@ -1,5 +1,5 @@
 // What the page tests do and look at.
-import test_tabs { BrowserTab, css, open_tab, wait }
+import test_tabs { BrowserTab, css, open_blank_tab, open_tab, wait }
 import ./music/instruments { Note }
 import ./speakers { Speakers }
 
@@ -21,6 +21,17 @@ pub fn start_night() -> BrowserTab {
 pub fn start_evening(number: Int = 1) -> BrowserTab {
   tab = open_tab("/?evening={number}")
   tab.set_frame_rate(1)
+  tab.click("Start the night")
+  tab
+}
+
+pub fn start_in_window(width: Int, height: Int, is_touch: Bool, address: Str = "/") -> BrowserTab {
+  tab = open_blank_tab()
+  if is_touch { tab.add_touch_screen() }
+  tab.set_reduced_motion(true)
+  tab.set_frame_rate(1)
+  tab.resize(width, height)
+  tab.visit(address)
   tab.click("Start the night")
   tab
 }

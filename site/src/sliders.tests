@@ -1,0 +1,49 @@
+import test_tabs { BrowserTab, css, wait }
+import ./player { SilentSpeakers, bring_in, start_in_window, time, wait_until }
+import ./speakers { Speakers }
+
+with test_tabs, Speakers = SilentSpeakers {}
+
+const sliders = ["Speed of the playing record", "Speed of the next record"]
+
+fn speeds(tab: BrowserTab) -> List<Text> { tab.texts(css(".tempo")) }
+
+test "a swipe up that begins on a slider scrolls the page, and the blend goes on" {
+  set_time_limit(2m)
+
+  slider = sliders[each(0, 1)]
+  tab = start_in_window(390, 800, true)
+  wait_until(tab, "8:05 pm")
+  bring_in(tab, "Neon Telephone", 1180)
+  wait_until(tab, "8:08 pm")
+  box = tab.bounding_box(slider)
+  (x, y) = (box.width / 5.0, box.height / 2.0)
+  tab.finger_down(slider, x, y)
+  tab.finger_move(slider, x, y - 120.0)
+  tab.finger_up()
+  expect tab.bounding_box(slider).y < box.y - 60.0
+  expect speeds(tab) == ["118.0", "118.0"] and tab.value(slider) == "1180"
+  wait_until(tab, "8:10 pm")
+  wait(1m / 118)
+  expect tab.count(css(".guest.talking")) == 0
+  wait(1m / 118)
+  expect tab.count(css("[data-guest=mo].talking, [data-guest=geoff].talking")) == 2
+  expect time(tab) == "8:10 pm"
+}
+
+fn cue_on_a_phone() -> BrowserTab {
+  tab = start_in_window(390, 800, true)
+  for label in ["Pause", "Cue Neon Telephone", "2 phrases"] { tab.click(label) }
+  tab
+}
+
+test "a finger that drags a slider to its right end sets the fastest speed" {
+  tab = cue_on_a_phone()
+  slider = sliders[1]
+  box = tab.bounding_box(slider)
+  tab.finger_down(slider, box.width * each(0.2, 0.5), box.height / 2.0)
+  tab.finger_move(slider, box.width, box.height / 2.0)
+  expect speeds(tab) == ["118.0", "125.4"]
+  tab.finger_up()
+  expect speeds(tab) == ["118.0", "125.4"] and tab.value(slider) == "1254"
+}
