@@ -47,3 +47,43 @@ test "a finger that drags a slider to its right end sets the fastest speed" {
   tab.finger_up()
   expect speeds(tab) == ["118.0", "125.4"] and tab.value(slider) == "1254"
 }
+
+// Each is the points that a finger goes through, in pixels from where it landed.
+const swipes: List<List<(F64, F64)>> = [
+  [(0.0, -120.0)],
+  [(0.0, 120.0)],
+  [(0.0, -12.0)],
+  [(50.0, -60.0)],
+  [(-50.0, 60.0)],
+  [(6.0, 0.0), (6.0, -80.0)],
+  [(-13.0, 1.0), (-13.0, 80.0)],
+  [(0.0, -40.0), (90.0, -40.0)],
+  [(0.0, 40.0), (0.0, 0.0)],
+]
+
+fn expect_untouched_speeds(tab: BrowserTab) {
+  expect speeds(tab) == ["118.0", "114.0"]
+  expect sliders.map(slider => tab.value(slider)) == ["1180", "1140"]
+}
+
+test "no swipe up or down changes a speed or moves a thumb, even for a moment" {
+  set_time_limit(3m)
+
+  tab = cue_on_a_phone()
+  control = each(sliders[0], sliders[1], "Slow down the playing record", "Speed up the next record")
+  for at, swipe in swipes {
+    tab.hover(control)
+    box = tab.bounding_box(control)
+    (x, y) = (box.width * [0.2, 0.48, 0.8, 0.35][at % 4], box.height / 2.0)
+    tab.finger_down(control, x, y)
+    expect_untouched_speeds(tab)
+    for (dx, dy) in swipe {
+      now = tab.bounding_box(control)
+      tab.finger_move(control, box.x - now.x + x + dx, box.y - now.y + y + dy)
+      expect_untouched_speeds(tab)
+    }
+
+    tab.finger_up()
+    expect_untouched_speeds(tab)
+  }
+}
