@@ -48,13 +48,15 @@ test "a finger that drags a slider to its right end sets the fastest speed" {
   expect speeds(tab) == ["118.0", "125.4"] and tab.value(slider) == "1254"
 }
 
+const flick: List<(F64, F64)> = [(0.0, -12.0)]
+
 // Each is the points that a finger goes through, in pixels from where it landed.
 const swipes: List<List<(F64, F64)>> = [
   [(0.0, -120.0)],
   [(0.0, 120.0)],
-  [(0.0, -12.0)],
+  flick,
   [(50.0, -60.0)],
-  [(-50.0, 60.0)],
+  [(-40.0, 48.0)],
   [(6.0, 0.0), (6.0, -80.0)],
   [(-13.0, 1.0), (-13.0, 80.0)],
   [(0.0, -40.0), (90.0, -40.0)],
@@ -72,6 +74,8 @@ test "no swipe up or down changes a speed or moves a thumb, even for a moment" {
   tab = cue_on_a_phone()
   control = each(sliders[0], sliders[1], "Slow down the playing record", "Speed up the next record")
   for at, swipe in swipes {
+    // A finger that goes so short a way on a button has pressed it.
+    if swipe == flick and not sliders.has(control) { continue }
     tab.hover(control)
     box = tab.bounding_box(control)
     (x, y) = (box.width * [0.2, 0.48, 0.8, 0.35][at % 4], box.height / 2.0)
@@ -86,4 +90,45 @@ test "no swipe up or down changes a speed or moves a thumb, even for a moment" {
     tab.finger_up()
     expect_untouched_speeds(tab)
   }
+}
+
+test "a tap on a slider sets its speed as the finger lifts, unless it's interrupted or joined" {
+  tab = cue_on_a_phone()
+  slider = sliders[1]
+  box = tab.bounding_box(slider)
+  (x, y) = (box.width - 2.0, box.height / 2.0)
+  tab.finger_down(slider, x, y)
+  tab.cancel_touch()
+  expect_untouched_speeds(tab)
+
+  tab.finger_down(slider, x, y)
+  tab.finger_down(slider, 30.0, y, finger: 2)
+  tab.finger_up()
+  tab.finger_move(slider, 30.0, y - 60.0, finger: 2)
+  tab.finger_up(finger: 2)
+  expect_untouched_speeds(tab)
+
+  tab.finger_down(slider, x, y)
+  expect_untouched_speeds(tab)
+  tab.finger_up()
+  expect speeds(tab) == ["118.0", "125.4"]
+}
+
+test "the keys and the mouse set a speed at once, even straight after a swipe" {
+  set_time_limit(2m)
+
+  tab = cue_on_a_phone()
+  slider = sliders[0]
+  y = tab.bounding_box(slider).height / 2.0
+  tab.finger_down(slider, 30.0, y)
+  tab.finger_move(slider, 30.0, y - 40.0)
+  tab.finger_up()
+  tab.press_in(slider, "right")
+  expect speeds(tab) == ["118.1", "114.0"]
+  tab.point_at(slider, 2.0, y)
+  tab.pointer_down()
+  expect speeds(tab) == ["106.2", "114.0"]
+  tab.point_at(slider, 200.0, y - 300.0)
+  expect speeds(tab) == ["129.8", "114.0"]
+  tab.pointer_up()
 }

@@ -17,7 +17,6 @@ h2 { margin: 0; font: 600 1.05rem/1.2 var(--font-heading); }
 
 .speed { grid-column: 1 / -1; display: flex; flex-wrap: wrap; gap: 0.15rem 0.3rem; align-items: center; }
 .speed p { margin: 0 auto 0 0; font-size: 0.75rem; color: var(--dim); }
-.speed input { width: 100%; margin: 0; }
 .tempo { font-size: 1.35rem; line-height: 1; font-variant-numeric: tabular-nums; color: var(--record); }
 
 .mat { fill: #1d1024; stroke: #55425f; stroke-width: 2; }

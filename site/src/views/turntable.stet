@@ -1,9 +1,8 @@
 import icons { Icon }
 import ../game
-import ../rules/mixer { Deck, fastest, slowest }
+import ../rules/mixer { Deck }
 import ./colors { color_of }
-
-fn tempo_text(tempo: Int) -> Text { "{tempo / 10}.{tempo % 10}" }
+import ./speed_slider { SpeedSlider, tempo_text }
 
 // `name` is "playing" or "next". The children are any further buttons.
 pub view Turntable(name: Str, deck: Deck, on.tempo: Int, children: view()) {
@@ -34,16 +33,7 @@ pub view Turntable(name: Str, deck: Deck, on.tempo: Int, children: view()) {
       >
         <Icon name={icons.plus}/>
       </button>
-      <input
-        type="range"
-        key={record}
-        aria-label="Speed of the {name} record"
-        aria-valuetext="{tempo_text(deck.tempo)} beats a minute"
-        min={slowest(record)}
-        max={fastest(record)}
-        value={deck.tempo}
-        on.input={on.tempo(value)}
-      />
+      <SpeedSlider key={record} name={name} deck={deck} on.tempo={on.tempo(value)}/>
     </div>
   </div>
 }
