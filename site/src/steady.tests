@@ -1,6 +1,6 @@
 // The booth holds still while its speeds change.
-import test_tabs { BrowserTab, css }
-import ./player { SilentSpeakers, start_in_window }
+import test_tabs { BoundingBox, BrowserTab, css }
+import ./player { SilentSpeakers, advice, cut_to, finish_blend, start_in_window }
 import ./speakers { Speakers }
 
 with test_tabs, Speakers = SilentSpeakers {}
@@ -31,4 +31,46 @@ test "taps on one spot take the next record's speed through 100.0, in both direc
   tab.type("Speed of the next record", "998")
   tap_on_the_spot(tab, "Speed up the next record", 4)
   expect tab.texts(css(".tempo")) == ["118.0", "100.2"]
+}
+
+// Where every control is on the page, however far that's scrolled.
+fn places(tab: BrowserTab) -> List<BoundingBox> {
+  top = tab.bounding_box(css(".night")).y
+  tab.bounding_boxes(controls).map(box => BoundingBox { ..box, y: (box.y - top).round() })
+}
+
+fn expect_buttons_side_by_side(tab: BrowserTab) {
+  for pair in tab.bounding_boxes(css("[aria-label^=Slow], [aria-label^='Speed up']")).chunks(2) {
+    (minus, plus) = (pair[0], pair[1])
+    expect minus.y == plus.y and 0.0 <= plus.x - (minus.x + minus.width) < 8.0
+  }
+}
+
+// Each turntable has speeds of two digits and of three, and the advice is both short and long.
+const settings = [
+  (998, 998, "The speeds match."),
+  (1078, 1000, "The next record is too slow. It will clash in 3 beats."),
+  (882, 1100, "Too fast. You’ll have to speed up the playing record too."),
+]
+
+test "in any window, no control moves as the speeds change, and − is beside +" {
+  set_time_limit(4m)
+
+  tab = start_in_window(1280, 800, each(true, false))
+  cut_to(tab, "Whistle Me Home")
+  finish_blend(tab)
+  for label in ["Pause", "Cue Pineapple Motel", "2 phrases"] { tab.click(label) }
+  var first_places = Map<Int, List<BoundingBox>>()
+  for (playing, next, words) in settings {
+    tab.type("Speed of the playing record", "{playing}")
+    tab.type("Speed of the next record", "{next}")
+    expect advice(tab) == words
+    for width in 320..=1340 by 20 {
+      tab.resize(width, 800)
+      now = places(tab)
+      expect now == first_places.get_or_insert(width, now)
+      expect_buttons_side_by_side(tab)
+      expect not tab.overflows_horizontally(css(".turntable, .blend-panel"))
+    }
+  }
 }
