@@ -1,4 +1,5 @@
 .blend-panel {
+  container-type: inline-size;
   display: grid;
   grid-template: auto minmax(2.5rem, 1fr) auto / minmax(0, 1fr) auto;
   gap: 0.4rem 0.5rem;
@@ -23,8 +24,13 @@ svg path { vector-effect: non-scaling-stroke; }
 .beat { stroke: #7ff0b8; stroke-width: 4; stroke-linecap: round; }
 .beat.clashing { stroke: #ff8a96; }
 
-.advice { display: grid; align-items: center; min-height: 2.5em; margin: 0; font-size: 0.78rem; line-height: 1.25; color: var(--dim); }
+/* Its words change with the speeds, so its height is fixed, and they can't move a control. */
+.advice { display: grid; align-content: center; height: 2.5em; margin: 0; font-size: 0.78rem; line-height: 1.25; color: var(--dim); }
 .good { color: #7ff0b8; }
 .bad { color: #ffa3ac; }
 .go { min-width: 7.6rem; }
 .go.busy { opacity: 1; background: var(--muted); color: var(--gold); }
+
+@container (width < 20rem) {
+  .advice { height: 3.75em; }
+}

@@ -15,9 +15,12 @@
 .label .eyebrow { font-size: 0.65rem; font-weight: 700; letter-spacing: 0.12em; text-transform: uppercase; color: var(--record); }
 h2 { margin: 0; font: 600 1.05rem/1.2 var(--font-heading); }
 
-.speed { grid-column: 1 / -1; display: flex; flex-wrap: wrap; gap: 0.15rem 0.3rem; align-items: center; }
-.speed p { margin: 0 auto 0 0; font-size: 0.75rem; color: var(--dim); }
-.tempo { font-size: 1.35rem; line-height: 1; font-variant-numeric: tabular-nums; color: var(--record); }
+.speed { grid-column: 1 / -1; align-self: end; display: flex; flex-wrap: wrap; gap: 0.15rem 0.3rem; align-items: center; }
+.speed p { margin: 0; font-size: 0.75rem; color: var(--dim); }
+
+/* The buttons wrap as one, and a speed of two digits is as wide as one of three, so nothing moves. */
+.buttons { display: flex; gap: 0.3rem; margin-left: auto; }
+.tempo { display: inline-block; width: 4.5ch; font-size: 1.35rem; line-height: 1; font-variant-numeric: tabular-nums; color: var(--record); }
 
 .mat { fill: #1d1024; stroke: #55425f; stroke-width: 2; }
 .disc-label { fill: var(--record); }

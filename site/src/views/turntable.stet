@@ -18,21 +18,23 @@ pub view Turntable(name: Str, deck: Deck, on.tempo: Int, children: view()) {
     </div>
     <div class="speed">
       <p><b class="tempo">{tempo_text(deck.tempo)}</b>" bpm"</p>
-      children()
-      <button
-        class="small icon"
-        aria-label="Slow down the {name} record"
-        on.click={on.tempo(deck.tempo - 1)}
-      >
-        <Icon name={icons.minus}/>
-      </button>
-      <button
-        class="small icon"
-        aria-label="Speed up the {name} record"
-        on.click={on.tempo(deck.tempo + 1)}
-      >
-        <Icon name={icons.plus}/>
-      </button>
+      <div class="buttons">
+        children()
+        <button
+          class="small icon"
+          aria-label="Slow down the {name} record"
+          on.click={on.tempo(deck.tempo - 1)}
+        >
+          <Icon name={icons.minus}/>
+        </button>
+        <button
+          class="small icon"
+          aria-label="Speed up the {name} record"
+          on.click={on.tempo(deck.tempo + 1)}
+        >
+          <Icon name={icons.plus}/>
+        </button>
+      </div>
       <SpeedSlider key={record} name={name} deck={deck} on.tempo={on.tempo(value)}/>
     </div>
   </div>
