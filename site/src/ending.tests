@@ -53,7 +53,7 @@ test "the account tells of a reunion, a new friendship and a quarrel" {
   expect tab.count(css(`.single [d="M-3 8Q0 5.5 3 8"]`)) == 3
 }
 
-test "the newlyweds don't say that nothing changed above a photograph of new friends" {
+test "the newlyweds don't say that nothing changed above a photograph of two relatives" {
   tab = start_night()
   wait(10s)
   bring_in(tab, "Cherry Cola", 1200, length: "3 phrases")
@@ -61,8 +61,9 @@ test "the newlyweds don't say that nothing changed above a photograph of new fri
   call_it_a_night(tab)
   expect tab.has_text(css(".score"), "0 of 7 pairs made up")
   expect tab.texts(css(".couple h3")) == ["Geoff & Bev"]
-  expect tab.texts(css(".thanks"))
-    == ["“The old feuds are all intact, but we saw new friends leave together.” Nell & Idris"]
+  expect tab.texts(css(".thanks")) == [
+    "“The old feuds are all intact, but it was good to see family leave together.” Nell & Idris",
+  ]
 }
 
 test "Kit isn't said to have nearly spoken, after a whole conversation" {

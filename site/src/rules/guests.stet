@@ -26,6 +26,18 @@ pub table Guest | called: Str | role: Str                 | nerve: Nerve {
   odette        | "Odette"    | "the groom's great-aunt"  | :steady
 }
 
+type Family = nell | idris
+
+table family_of(guest: Guest) -> Family? {
+  :mo or :geoff or :bev or :carol or :juno or :walt => :nell
+  :winston or :dez or :ray or :odette => :idris
+  :priya or :tom or :kit or :lenny => none
+}
+
+pub fn are_related(one: Guest, other: Guest) -> Bool {
+  family_of(one) is not none and family_of(one) == family_of(other)
+}
+
 pub type Mood = tender | giddy | wistful | sore
 
 // The mood that a record puts a guest in, or none if it has no place in their history.

@@ -1,5 +1,5 @@
 // A conversation between two guests, and the tone that their memories give it.
-import ./guests { Guest, Mood, Tie, mood_of, tie_between }
+import ./guests { Guest, Mood, Tie, are_related, mood_of, tie_between }
 import ./records { Record }
 import ./terms { has_a_try_left, is_between, is_quarrel, is_small_talk }
 
@@ -50,6 +50,14 @@ pub fn Talk.tie(self) -> Tie? {
   claim (result is none) == is_small_talk(self)
 
   tie_between(@first.guest, @second.guest)
+}
+
+// Who two speakers are to each other. A pair's old business comes before their being related.
+pub type Bond = pair(Tie) | relatives | unrelated
+
+pub fn Talk.bond(self) -> Bond {
+  if @tie() is some(tie) { return :pair(tie) }
+  if are_related(@first.guest, @second.guest) { :relatives } else { :unrelated }
 }
 
 // Whether a guest has had a conversation that wasn't a quarrel.

@@ -11,8 +11,12 @@ pub fn couple_caption(talk: Talk, evening: Evening = :full_house) -> Text {
     return "Sent one taxi away and shared the next. It was seen going round the park twice."
   }
 
-  if talk.tie() is some(tie) { return reunion(tie, is_laughing) }
-  new_friends(is_laughing, (Int(talk.first.guest) + Int(talk.second.guest)) % 3)
+  variant = (Int(talk.first.guest) + Int(talk.second.guest)) % 3
+  match talk.bond() {
+    :pair(tie) => reunion(tie, is_laughing)
+    :relatives => relatives(is_laughing, variant)
+    :unrelated => new_friends(is_laughing, variant)
+  }
 }
 
 table reunion(tie: Tie, is_laughing: Bool) -> Str {
@@ -30,6 +34,15 @@ table reunion(tie: Tie, is_laughing: Bool) -> Str {
   :bandmates   | false => "Sat in the van till dawn, and wrote the second verse."
   :sweethearts | true  => "Gone to the seaside. They have agreed on a pier, in writing."
   :sweethearts | false => "Left arm in arm, sixty-six years late. It was the left sock."
+}
+
+table relatives(is_laughing: Bool, variant: Int) -> Str {
+  true  | 0 => "Left with the centerpiece. It will be a family heirloom by spring."
+  true  | 1 => "Did impressions of the whole family, all the way to the parking lot."
+  true  | _ => "Left swapping family stories, and improving every one."
+  false | 0 => "Got the family albums out, and were still turning pages at three."
+  false | 1 => "Years of family dinners, and they still had things to tell each other."
+  false | _ => "Left arm in arm. They’re sitting together at the next family dinner."
 }
 
 table new_friends(is_laughing: Bool, variant: Int) -> Str {
@@ -88,14 +101,21 @@ table alone(guest: Guest, has_chatted: Bool) -> Str {
   :odette  | _     => "Waited by the door a little longer than she needed to."
 }
 
-// What the newlyweds write to the DJ, by how many pairs made up, how many couples left, and how
-// many guests never got there.
-pub table thanks(mended: Int, couples: Int, absent: Int) -> Str {
-  0     | 0 | 0 => "Lovely music. Everyone went home exactly as they came."
-  0     | 0 | _ => "Lovely music. Those who got here went home exactly as they came."
-  0     | _ | _ => "The old feuds are all intact, but we saw new friends leave together."
-  1..=2 | _ | _ => "We saw who was talking by the window. That alone was worth the cake."
-  3..=4 | _ | _ => "Half the family is speaking again. We may have to get a bigger table."
-  5..=6 | _ | _ => "We don’t know what you did, but the holidays are going to be very crowded."
-  else          => "Every last one of them. We only asked for a bit of disco."
+// What the newlyweds write to the DJ, by how many pairs made up, who left together, and how many
+// guests never got there.
+pub fn thanks(mended: Int, couples: [Talk], absent: Int) -> Text {
+  friends = couples.count(couple => couple.bond() == :unrelated)
+  thanks_for(mended, friends, couples.count(couple => couple.bond() == :relatives), absent)
+}
+
+table thanks_for(mended: Int, friends: Int, related: Int, absent: Int) -> Str {
+  0     | 0 | 0 | 0 => "Lovely music. Everyone went home exactly as they came."
+  0     | 0 | 0 | _ => "Lovely music. Those who got here went home exactly as they came."
+  0     | 0 | _ | _ => "The old feuds are all intact, but it was good to see family leave together."
+  0     | _ | 0 | _ => "The old feuds are all intact, but we saw new friends leave together."
+  0     | _ | _ | _ => "The old feuds are all intact, but we saw new friends leave together. Some of the family did, too."
+  1..=2 | _ | _ | _ => "We saw who was talking by the window. That alone was worth the cake."
+  3..=4 | _ | _ | _ => "Half the family is speaking again. We may have to get a bigger table."
+  5..=6 | _ | _ | _ => "We don’t know what you did, but the holidays are going to be very crowded."
+  else              => "Every last one of them. We only asked for a bit of disco."
 }

@@ -19,14 +19,14 @@ test "each of a pair who quarreled is said to have quarreled with the other" {
 
 test "the newlyweds say that nobody made up, or that everyone did, only if it's so" {
   mended = each(0..=7)
-  expect thanks(mended, mended, 0).contains("exactly as they came") == (mended == 0)
-  expect thanks(mended, mended, 0).contains("Every last one") == (mended == 7)
+  expect thanks(mended, [], 0).contains("exactly as they came") == (mended == 0)
+  expect thanks(mended, [], 0).contains("Every last one") == (mended == 7)
 }
 
 // Most captions tell of what came after the party. These are the ones that say what happened at it.
 fn expect_a_true_account(talks: [Talk]) {
   couples = leaving.couples(talks)
-  note = thanks(mended_count(talks), couples.size, 0)
+  note = thanks(mended_count(talks), couples, 0)
   if note.contains("exactly as they came") { expect couples.is_empty() }
   if note.contains("feuds are all intact") {
     expect not couples.is_empty() and couples.all(couple => couple.tie() is none)
@@ -52,7 +52,7 @@ test "after any long blend, and whenever the night is called, the account says o
 
 fn expect_a_true_evening(night: Night) {
   account = leaving.account(night)
-  note = thanks(mended_count(night.talks), account.couples.size, account.absent.size)
+  note = thanks(mended_count(night.talks), account.couples, account.absent.size)
   if note.contains("Everyone went home") { expect account.absent.is_empty() }
   for guest in account.absent { expect guest_caption(guest, night) == excuse(guest.tie()) }
   for guest in account.alone {

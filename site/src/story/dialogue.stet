@@ -9,10 +9,11 @@ pub data Line { guest: Guest, mood: Mood, words: Text }
 const line_count = 4
 
 pub fn lines_of(talk: Talk) -> [Line; line_count] {
-  (opening, reply) = if talk.tie() is some(tie) {
-    old_business(tie, talk.tone())
-  } else {
-    small_talk(talk.tone(), (Int(talk.first.guest) + Int(talk.second.guest)) % 3)
+  variant = (Int(talk.first.guest) + Int(talk.second.guest)) % 3
+  (opening, reply) = match talk.bond() {
+    :pair(tie) => old_business(tie, talk.tone())
+    :relatives => family_talk(talk.tone(), variant)
+    :unrelated => small_talk(talk.tone(), variant)
   }
 
   [recall(talk.first), recall(talk.second), say(talk.first, opening), say(talk.second, reply)]
@@ -55,6 +56,19 @@ table old_business(tie: Tie, tone: Tone) -> (Str, Str) {
   :sweethearts | :laughter       => ("Hold on. That town had TWO piers?", "Sixty-six years, Walter, and you never bought a map.")
   :sweethearts | :heart_to_heart => ("I did come, you know. I had a ring in my sock.", "Well, I’m here now. Which sock?")
   :sweethearts | :quarrel        => ("You never came, Odette.", "I never came? I? Good evening, Walter.")
+}
+
+// These have to suit any two of a family, whatever their ages, and in-laws too.
+table family_talk(tone: Tone, variant: Int) -> (Str, Str) {
+  :laughter       | 0 => ("Nobody in this family has ever been able to dance.", "And it has never stopped a single one of us.")
+  :laughter       | 1 => ("You did that same move at the last family wedding.", "And I’ll be doing it at the next.")
+  :laughter       | _ => ("I’m telling that one at every family dinner.", "Do. I’ve been saving up stories about you.")
+  :heart_to_heart | 0 => ("All these years, and we’ve never talked about it.", "You try getting a word in, in this family.")
+  :heart_to_heart | 1 => ("We shouldn’t need a wedding to talk like this.", "Come over on Sunday. You know where the key is.")
+  :heart_to_heart | _ => ("I don’t say it enough, but I’m glad we’re family.", "Don’t. You know how easily I cry.")
+  :quarrel        | 0 => ("You do this at every family gathering.", "And you bring it up at every single one.")
+  :quarrel        | 1 => ("This is that Christmas all over again.", "We agreed never to mention that Christmas.")
+  :quarrel        | _ => ("Wait till the rest of the family hears about this.", "Go ahead. They’ve always liked me better.")
 }
 
 table small_talk(tone: Tone, variant: Int) -> (Str, Str) {

@@ -50,8 +50,13 @@ test "no line or caption of small talk serves both relatives and others, or two 
 
 test "only relatives are called family, and only others are called friends" {
   for talk in all_small_talk() {
-    note: List<Text> = if talk.is_warm() { [thanks(0, 1, 0)] } else { [] }
+    note: List<Text> = if talk.is_warm() { [thanks(0, [talk], 0)] } else { [] }
     wrong_word = if is_in_one_family(talk) { "friend" } else { "family" }
     for words in words_of(talk) + note { expect not words.contains(wrong_word) }
   }
+}
+
+test "when friends and relatives both leave together, the newlyweds tell them apart" {
+  couples = [chat(:mo, :telephone, :walt, :whistle, 0), chat(:tom, :lighthouse, :bev, :cherry, 40)]
+  expect thanks(0, couples, 0).ends_with("new friends leave together. Some of the family did, too.")
 }

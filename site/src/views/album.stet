@@ -22,7 +22,7 @@ pub view Album() {
       <p class="score">"{time_at(game.night.beat())} · {mended} of {Tie.all.size} pairs made up"</p>
       <h1 tabindex="-1" autofocus>"Who left with whom"</h1>
       <p class="thanks">
-        "“{captions.thanks(mended, couples.size, account.absent.size)}” "
+        "“{captions.thanks(mended, couples, account.absent.size)}” "
         <span>"Nell & Idris"</span>
       </p>
     </header>
