@@ -1,6 +1,7 @@
-import test_tabs { css, wait }
+import test_tabs { BrowserTab, css, wait }
 import ./player {
-  SilentSpeakers, bring_in, call_it_a_night, dancers, finish_blend, start_night, time,
+  SilentSpeakers, bring_in, call_it_a_night, cut_to, dancers, finish_blend, start_evening,
+  start_night, time, wait_until,
 }
 import ./speakers { Speakers }
 
@@ -76,6 +77,30 @@ test "Kit isn't said to have nearly spoken, after a whole conversation" {
   call_it_a_night(tab)
   captions = tab.texts(css(".single figcaption")).filter(text => text.starts_with("Kit"))
   expect captions == ["Kit Said hello to somebody, though not to the one who mattered."]
+}
+
+fn winstons_photograph(tab: BrowserTab) -> List<Text> {
+  tab.texts(css(".single figcaption")).filter(text => text.starts_with("Winston"))
+}
+
+test "Winston isn't said to have left early if he's dancing as the lights come up" {
+  tab = start_night()
+  cut_to(tab, "Cherry Cola")
+  wait_until(tab, "8:07 pm")
+  expect dancers(tab).has("Winston ’66")
+  call_it_a_night(tab)
+  expect winstons_photograph(tab)
+    == ["Winston Stayed to the very end, though the ovens go on at four."]
+}
+
+test "when Winston does go early, his photograph says why and when" {
+  set_time_limit(2m)
+
+  tab = start_evening()
+  wait(220s)
+  wait_until(tab, "9:50 pm")
+  call_it_a_night(tab)
+  expect winstons_photograph(tab) == ["Winston The ovens go on at four. Left by taxi at 9:45 pm"]
 }
 
 test "the night waits for an answer, and goes on if it's no" {
