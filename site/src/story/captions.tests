@@ -1,4 +1,5 @@
 import ../rules/dj { blend_at, chat, cut_at, night_of, run_until }
+import ../rules/evening { evenings }
 import ../rules/leaving
 import ../rules/records { Record }
 import ../rules/talk { mended_count }
@@ -78,5 +79,32 @@ test "whenever an evening is called, nobody is said to have stayed, gone or been
   for beat in 100..=960 by 20 {
     run_until(edit night, beat)
     expect_a_true_evening(night)
+  }
+}
+
+// Ways of saying that someone was gone before the end.
+const early_words = ["early", "before the", "before midnight", "slipped", "sneaked", "by taxi"]
+
+fn expect_to_have_stayed(guest: Guest, caption: Str) {
+  expect not caption.contains(reason(guest.tie()))
+  for words in early_words {
+    expect not caption.lower_ascii().replace("nearly", "").contains(words)
+  }
+}
+
+test "in any night, whenever it's called, no caption has a guest leave early unless they did" {
+  var night = Night(evening: evenings[each(0..=7)])
+  cut_at(edit night, 0, each(Record.all))
+  blend_at(edit night, 40, each(Record.cherry, Record.foxes, Record.houseplant), 100, :four_phrases)
+  for beat in 40..=960 by 40 {
+    run_until(edit night, beat)
+    account = leaving.account(night)
+    for guest in account.alone.filter(guest => night.departure(guest) is none) {
+      expect_to_have_stayed(guest, guest_caption(guest, night))
+    }
+
+    for couple in account.couples {
+      expect_to_have_stayed(couple.first.guest, couple_caption(couple, evening: night.evening))
+    }
   }
 }
