@@ -66,14 +66,13 @@ pub fn guest_caption(guest: Guest, night: Night) -> Text {
   single_caption(guest, night.talks)
 }
 
-// The usual words for these four would have them leave early, do without a taxi that may be
-// waiting, or notice someone who may never have come.
+// The usual words for these three would have them do without a taxi that may be waiting, or notice
+// someone who may never have come.
 table stayed_on(guest: Guest) -> Str? {
-  :tom     => "Typed a message on the way home, and deleted it."
-  :winston => "Stayed to the very end, though the ovens go on at four."
-  :ray     => "Hummed a bass line all the way home, with nobody to keep time."
-  :walt    => "Wound his watch, and thought about a pier."
-  else     => none
+  :tom  => "Typed a message on the way home, and deleted it."
+  :ray  => "Hummed a bass line all the way home, with nobody to keep time."
+  :walt => "Wound his watch, and thought about a pier."
+  else  => none
 }
 
 fn single_caption(guest: Guest, talks: [Talk]) -> Text {
@@ -93,7 +92,7 @@ table alone(guest: Guest, has_chatted: Bool) -> Str {
   :juno    | _     => "Logged on at one, just to see who was there."
   :kit     | false => "Nearly said hello to somebody. Twice."
   :kit     | true  => "Said hello to somebody, though not to the one who mattered."
-  :winston | _     => "Left early. The ovens go on at four."
+  :winston | _     => "Stayed to the very end, though the ovens go on at four."
   :dez     | _     => "Drove past the bakery, slowly, with the lights off."
   :ray     | _     => "Walked home rather than accept a ride in that van."
   :lenny   | _     => "Drove home with seven empty seats."
