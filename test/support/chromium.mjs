@@ -90,11 +90,18 @@ function pageOf(send, sessionId) {
     await run(`${button}.click()`, true);
   }
 
-  return { run, waitUntil, click };
+  const resize = (width, height) => send(
+    "Emulation.setDeviceMetricsOverride",
+    { width, height, deviceScaleFactor: 1, mobile: false },
+    sessionId,
+  );
+  const setTouch = (enabled) => send("Emulation.setTouchEmulationEnabled", { enabled }, sessionId);
+
+  return { run, waitUntil, click, resize, setTouch };
 }
 
-// Gives `work` a function `open(script, check)`, which loads the site in a new tab with that script
-// run first, and has `check` use the page.
+// Gives `work` a function `open(script, check, path)`, which loads the site in a new tab with that
+// script run first, and has `check` use the page.
 export async function withBrowser(work) {
   const server = await serveSite();
   const profile = await mkdtemp(join(tmpdir(), "our-song-"));
@@ -102,12 +109,13 @@ export async function withBrowser(work) {
   const exited = once(chromium, "exit");
   const send = connect(chromium);
   try {
-    await work(async (source, check) => {
+    await work(async (source, check, path = "/") => {
       const { targetId } = await send("Target.createTarget", { url: "about:blank" });
       const { sessionId } = await send("Target.attachToTarget", { targetId, flatten: true });
       await send("Page.enable", {}, sessionId);
       await send("Page.addScriptToEvaluateOnNewDocument", { source }, sessionId);
-      await send("Page.navigate", { url: `http://127.0.0.1:${server.address().port}/` }, sessionId);
+      const url = `http://127.0.0.1:${server.address().port}${path}`;
+      await send("Page.navigate", { url }, sessionId);
       await check(pageOf(send, sessionId));
       await send("Target.closeTarget", { targetId });
     });
