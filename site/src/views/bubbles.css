@@ -1,10 +1,14 @@
+/* It reaches from the top of the hall to the speakers' heads. A bubble rests on its floor, but one
+   that's too tall for it grows downward, and so is never cut off. */
+.bubbles { position: absolute; inset: calc(50% - 50cqh + 3px) 0 73.5%; display: grid; grid-template: minmax(0, 1fr) / minmax(0, 1fr); }
+
 .bubble {
   --tail: 39%;
-  position: absolute;
+  position: relative;
+  grid-area: 1 / 1;
   left: var(--x);
-  bottom: 73.5%;
   width: 24.5%;
-  margin: 0;
+  margin: auto 0 0;
   padding: 0.4em 0.65em 0.5em;
   translate: -50% 0;
   border-radius: 0.8em;
@@ -34,8 +38,8 @@ b { display: block; font-size: 0.82em; color: #7a4468; }
 @keyframes speak { from { opacity: 0; scale: 0.9; } }
 
 @media (width < 44rem) {
-  .bubbles { position: absolute; inset: -3.2rem 0.4rem auto; display: grid; gap: 0.35rem; }
-  .bubble { position: static; width: auto; padding-block: 0.2em; translate: none; font-size: 0.75rem; }
+  .bubbles { inset: -3.2rem 0.4rem auto; grid-template-rows: none; gap: 0.35rem; }
+  .bubble { position: static; grid-area: auto; width: auto; padding-block: 0.2em; translate: none; font-size: 0.75rem; }
   .bubble::after { content: none; }
   b { display: inline; }
 }

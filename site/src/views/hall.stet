@@ -41,10 +41,10 @@ pub view Hall() {
         for guest in Guest.all {
           if game.night.is_in_hall(guest) { <Reach guest={guest}/> }
         }
-        <Bubbles/>
         if game.phase == :paused {
           <p class="paused" role="status">"Paused. Take your time choosing the next record."</p>
         }
+        <Bubbles/>
       </div>
     </div>
     <Microphone/>
