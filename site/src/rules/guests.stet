@@ -30,8 +30,8 @@ type Family = nell | idris
 
 table family_of(guest: Guest) -> Family? {
   :mo or :geoff or :bev or :carol or :juno or :walt => :nell
-  :winston or :dez or :ray or :odette => :idris
-  :priya or :tom or :kit or :lenny => none
+  :winston or :dez or :ray or :odette               => :idris
+  :priya or :tom or :kit or :lenny                  => none
 }
 
 pub fn are_related(one: Guest, other: Guest) -> Bool {
