@@ -79,11 +79,14 @@ test "no swipe up or down changes a speed or moves a thumb, even for a moment" {
     tab.hover(control)
     box = tab.bounding_box(control)
     (x, y) = (box.width * [0.2, 0.48, 0.8, 0.35][at % 4], box.height / 2.0)
+
+    // On the right of the screen a swipe is mirrored, so that it doesn't run off the edge.
+    side = if box.x < 195.0 { 1.0 } else { -1.0 }
     tab.finger_down(control, x, y)
     expect_untouched_speeds(tab)
     for (dx, dy) in swipe {
       now = tab.bounding_box(control)
-      tab.finger_move(control, box.x - now.x + x + dx, box.y - now.y + y + dy)
+      tab.finger_move(control, box.x - now.x + x + side * dx, box.y - now.y + y + dy)
       expect_untouched_speeds(tab)
     }
 
