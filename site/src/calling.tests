@@ -1,8 +1,7 @@
 // Calls, as they're made on the page.
 import test_tabs { BrowserTab, css, open_tab, wait }
 import ./player {
-  SilentSpeakers, bring_in, call_it_a_night, cut_to, dancers, start_evening, start_night, time,
-  wait_until,
+  SilentSpeakers, bring_in, call_it_a_night, cut_to, dancers, start_night, time, wait_until,
 }
 import ./rules/guests { Guest }
 import ./speakers { Speakers }
@@ -89,7 +88,7 @@ test "the guest list offers to call just those whom a call would get up" {
 }
 
 test "a call's button keeps the focus as its guest gets up, and as their pair moves down the list" {
-  tab = start_evening()
+  tab = start_night(address: "/?evening=1")
   wait_until(tab, "8:18 pm")
   bring_in(tab, "Cherry Cola", 1200)
   wait_until(tab, "8:21 pm")
@@ -132,7 +131,7 @@ test "a call soon after another adds its name, and a new night begins with nothi
 }
 
 test "a call that couldn't work says why, and uses nothing" {
-  tab = start_evening()
+  tab = start_night(address: "/?evening=1")
   bring_in(tab, "Neon Telephone", 1180, length: "4 phrases")
   wait_until(tab, "8:06 pm")
   tab.type("Speed of the next record", "1030")
@@ -168,7 +167,7 @@ test "a dancer can't be called, and Tom is called by pressing him in the hall" {
 }
 
 test "only those who are in the hall can be pressed there" {
-  tab = start_evening()
+  tab = start_night(address: "/?evening=1")
   expect Guest.all.filter(guest => tab.is_visible("Call {guest.called} to the floor"))
     == [Guest.mo, :geoff, :tom, :bev, :juno, :winston, :ray, :walt]
 }

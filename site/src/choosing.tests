@@ -1,5 +1,5 @@
 import test_tabs { BrowserTab, css, open_tab, wait }
-import ./player { SilentSpeakers, call_it_a_night, start_evening, start_night, time, wait_until }
+import ./player { SilentSpeakers, call_it_a_night, start_night, time, wait_until }
 import ./speakers { Speakers }
 
 with test_tabs, Speakers = SilentSpeakers {}
@@ -31,7 +31,6 @@ test "an evening that's chosen before the night begins starts without a question
 
 test "choosing an evening during a night asks first, and keeps the notes" {
   tab = start_night()
-  tab.set_frame_rate(1)
   wait_until(tab, "8:05 pm")
   tab.click("Pause")
   before = tab.screen()
@@ -57,8 +56,7 @@ test "the photographs name the evening, and offer it again or the next" {
     ("/?evening=41", "Evening 41", 42),
     ("/?evening=99", "Evening 99", 1),
   )
-  tab = open_tab(address)
-  tab.click("Start the night")
+  tab = start_night(address: address)
   call_it_a_night(tab)
   expect evening_shown(tab) == title
   tab.click("Play the night again")
@@ -70,7 +68,7 @@ test "the photographs name the evening, and offer it again or the next" {
 }
 
 test "forgetting keeps the evening, even if another is picked in the list" {
-  tab = start_evening(number: 5)
+  tab = start_night(address: "/?evening=5")
   wait(3s)
   tab.click("Show the instructions")
   tab.type("Evening", "Evening 6")

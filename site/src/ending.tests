@@ -1,7 +1,7 @@
 import test_tabs { BrowserTab, css, wait }
 import ./player {
-  SilentSpeakers, bring_in, call_it_a_night, cut_to, dancers, finish_blend, start_evening,
-  start_night, time, wait_until,
+  SilentSpeakers, bring_in, call_it_a_night, cut_to, dancers, finish_blend, start_night, time,
+  wait_until,
 }
 import ./speakers { Speakers }
 
@@ -96,7 +96,7 @@ test "Winston isn't said to have left early if he's dancing as the lights come u
 test "when Winston does go early, his photograph says why and when" {
   set_time_limit(2m)
 
-  tab = start_evening()
+  tab = start_night(address: "/?evening=1")
   wait(220s)
   wait_until(tab, "9:50 pm")
   call_it_a_night(tab)

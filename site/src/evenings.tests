@@ -1,8 +1,7 @@
 // Evenings, as they're played from the booth.
 import test_tabs { BrowserTab, css, open_tab, role, wait }
 import ./player {
-  SilentSpeakers, bring_in, call_it_a_night, cut_to, dancers, start_evening, start_night, time,
-  wait_until,
+  SilentSpeakers, bring_in, call_it_a_night, cut_to, dancers, start_night, time, wait_until,
 }
 import ./rules/guests { Guest }
 import ./speakers { Speakers }
@@ -35,7 +34,7 @@ fn talkers(tab: BrowserTab) -> Int { tab.count(css(".guest.talking")) }
 
 test "the list gives each pair's two times, earliest taxi first, and none in Full house" {
   expect timings(start_night()).is_empty()
-  tab = start_evening()
+  tab = start_night(address: "/?evening=1")
   expect tab.texts(css(".history strong")).join(" ")
     == "Mo Geoff Juno Kit shy Priya Tom Winston shy Dez Bev Carol Ray Lenny Walt shy Odette"
   expect timings(tab).chunks(2).map(pair => pair.join(" / ")) == [
@@ -61,7 +60,7 @@ test "the address of an evening that was chosen gives the same times in another 
 test "a taxi is said to be waiting until a talk has ended, and then to be sent away" {
   set_time_limit(2m)
 
-  tab = start_evening()
+  tab = start_night(address: "/?evening=1")
   wait_until(tab, "8:40 pm")
   expect cabs(tab) == ["Geoff"]
   expect dancers(tab).has("Geoff ’78") and taxi_of(tab, "parents") == "Taxi 8:30 pm, waiting"
@@ -91,7 +90,7 @@ test "a taxi is said to be waiting until a talk has ended, and then to be sent a
 test "someone who goes after a quarrel has no more tries, and adds nothing to the notes" {
   set_time_limit(2m)
 
-  tab = start_evening()
+  tab = start_night(address: "/?evening=1")
   wait_until(tab, "8:15 pm")
   cut_to(tab, "Thunder in July")
   wait_until(tab, "8:22 pm")
@@ -119,7 +118,7 @@ test "someone who goes after a quarrel has no more tries, and adds nothing to th
 test "a latecomer walks in to the music, and guests go with their requests as their taxis come" {
   set_time_limit(2m)
 
-  tab = start_evening()
+  tab = start_night(address: "/?evening=1")
   expect in_hall(tab) == "Mo Geoff Tom Bev Juno Winston Ray Walt" and tab.count(css(".chair")) == 14
   expect tab.texts(css(".signature")) == ["Mo", "Geoff", "Geoff", "Mo"]
   expect news(tab).is_empty()
@@ -162,7 +161,7 @@ test "a latecomer walks in to the music, and guests go with their requests as th
 test "the photographs tell who stayed for small talk, who went early and who never got there" {
   set_time_limit(2m)
 
-  tab = start_evening()
+  tab = start_night(address: "/?evening=1")
   cut_to(tab, "Leave a Light On")
   wait_until(tab, "8:10 pm")
   bring_in(tab, "Houseplant", 880, length: "3 phrases")
@@ -189,7 +188,7 @@ test "the photographs tell who stayed for small talk, who went early and who nev
 test "left to itself, an evening ends with three guests dancing and their taxis waiting" {
   set_time_limit(2m)
 
-  tab = start_evening()
+  tab = start_night(address: "/?evening=1")
   wait(8m)
   wait_until(tab, "11:59 pm")
   expect dancers(tab) == ["Geoff ’78", "Bev ’78", "Juno ’78"]

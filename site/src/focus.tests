@@ -1,5 +1,5 @@
 import test_tabs { css, wait }
-import ./player { SilentSpeakers, start_evening, start_night, time }
+import ./player { SilentSpeakers, start_night, time }
 import ./speakers { Speakers }
 
 with test_tabs, Speakers = SilentSpeakers {}
@@ -46,7 +46,6 @@ test "on a phone, the hall covers no control on the way back through the booth" 
   set_time_limit(2m)
 
   tab = start_night()
-  tab.set_frame_rate(1)
   tab.resize(390, 800)
   tab.click("Cue Neon Telephone")
   tab.focus("Bring it in")
@@ -61,10 +60,9 @@ test "wherever the hall is pinned, all that takes the focus is wholly in view, i
   set_time_limit(4m)
 
   // An evening's hall is taller, by its curb.
-  (width, height, is_evening) =
-    each((320, 660, false), (390, 800, false), (700, 660, false), (700, 660, true))
-  tab = if is_evening { start_evening() } else { start_night() }
-  tab.set_frame_rate(1)
+  (width, height, address) =
+    each((320, 660, "/"), (390, 800, "/"), (700, 660, "/"), (700, 660, "/?evening=1"))
+  tab = start_night(address: address)
   tab.resize(width, height)
   wait(1s)
   for label in ["Cue Neon Telephone", "Pause"] { tab.click(label) }

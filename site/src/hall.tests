@@ -1,5 +1,5 @@
 import test_tabs { BrowserTab, css, wait }
-import ./player { SilentSpeakers, bring_in, start_evening, start_night }
+import ./player { SilentSpeakers, bring_in, start_night }
 import ./speakers { Speakers }
 
 with test_tabs, Speakers = SilentSpeakers {}
@@ -20,7 +20,6 @@ test "talkers stand at their own window, each in the mood of their own memory" {
   set_time_limit(2m)
 
   tab = start_night()
-  tab.set_frame_rate(1)
   bring_in(tab, "Cherry Cola", 1200, length: "Quick cut")
   wait(16s)
   bring_in(tab, "Umbrella Weather", 1120)
@@ -48,7 +47,7 @@ test "a latecomer walks from the door to their chair, and a leaver walks back ou
   set_time_limit(2m)
 
   // In evening 2 Mo comes at 8:20, and Ray goes at 8:30.
-  tab = start_evening(number: 2)
+  tab = start_night(address: "/?evening=2")
   (mo, ray) = (css("[data-guest=mo]"), css("[data-guest=ray]"))
   expect not tab.is_visible(mo) and stands_at(tab, "mo", 480, 540)
   expect tab.is_visible(ray) and stands_at(tab, "ray", 94, 444)

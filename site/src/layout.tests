@@ -1,6 +1,6 @@
-import test_tabs { BrowserTab, css, open_blank_tab, open_tab, role, wait }
+import test_tabs { BrowserTab, css, open_tab, role, wait }
 import ./player {
-  SilentSpeakers, bring_in, call_it_a_night, cut_to, start_evening, start_night, time, wait_until,
+  SilentSpeakers, bring_in, call_it_a_night, cut_to, start_night, time, touch_screen, wait_until,
 }
 import ./rules/guests { Guest }
 import ./speakers { Speakers }
@@ -11,7 +11,6 @@ test "the game and the album fit a phone, a tablet and a laptop" {
   set_time_limit(2m)
 
   tab = start_night()
-  tab.set_frame_rate(1)
   tab.resize(each(360, 800, 1024, 1280), 800)
   bring_in(tab, "Neon Telephone", 1200)
   wait(13s)
@@ -46,7 +45,7 @@ fn expect_a_tidy_hall(tab: BrowserTab) {
 test "on a phone a waiting taxi is in view in the hall, and no taxi leaves during a pause" {
   set_time_limit(2m)
 
-  tab = start_evening()
+  tab = start_night(address: "/?evening=1")
   tab.resize(390, 800)
   wait(80s)
   wait_until(tab, "8:40 pm")
@@ -72,7 +71,7 @@ test "three taxis fit any window, and so does the news when they all go, without
   set_time_limit(2m)
 
   // Bev's is the last of the three to come, at 10:30.
-  tab = start_evening()
+  tab = start_night(address: "/?evening=1")
   wait(5m + 6s)
   tab.click("Pause")
   expect tab.count(css(".cab")) == 3
@@ -105,13 +104,7 @@ test "on a phone, the choice of evening and the button that starts it need no sc
 test "in any window, a finger on a guest calls that guest, whether they're seated or dancing" {
   set_time_limit(2m)
 
-  tab = open_blank_tab()
-  tab.add_touch_screen()
-  tab.set_reduced_motion(true)
-  tab.set_frame_rate(1)
-  tab.resize(each(320, 1280), 800)
-  tab.visit("/")
-  tab.click("Start the night")
+  tab = start_night(screen: touch_screen(each(320, 1280), 800))
   wait(4s)
   tab.click("Pause")
   (stage, notice) = (tab.bounding_box(css(".stage")), tab.bounding_box(css(".paused")))
@@ -143,7 +136,6 @@ test "on a phone, Kit is called by keyboard, the focus stays, and the DJ's words
   set_time_limit(2m)
 
   tab = start_night()
-  tab.set_frame_rate(1)
   tab.resize(390, 800)
   wait_until(tab, "8:05 pm")
   bring_in(tab, "Cherry Cola", 1200)
@@ -165,7 +157,7 @@ test "three long names and a refusal fit any window, beside the curb and the pau
   set_time_limit(2m)
 
   // Odette comes at 8:00 in this evening.
-  tab = start_evening(number: 5)
+  tab = start_night(address: "/?evening=5")
   cut_to(tab, "Sunday Ferry")
   wait_until(tab, "8:01 pm")
   tab.click("Pause")
@@ -180,7 +172,7 @@ test "three long names and a refusal fit any window, beside the curb and the pau
 }
 
 test "in a short window, the microphone leaves the picture tall enough for what's said" {
-  tab = if each(false, true) { start_evening() } else { start_night() }
+  tab = start_night(address: each("/", "/?evening=1"))
   tab.resize(1024, 600)
   tab.click("Cue Neon Telephone")
   expect tab.bounding_box(css(".stage")).height >= 270.0

@@ -1,5 +1,5 @@
 // What the page tests do and look at.
-import test_tabs { BrowserTab, css, open_blank_tab, open_tab, wait }
+import test_tabs { BrowserTab, css, open_blank_tab, wait }
 import ./music/instruments { Note }
 import ./speakers { Speakers }
 
@@ -12,29 +12,27 @@ pub SilentSpeakers is Speakers {
   fn hush(self) {}
 }
 
-pub fn start_night() -> BrowserTab {
-  tab = open_tab("/")
-  tab.click("Start the night")
-  tab
-}
+pub data Screen { width: Int, height: Int, is_touch: Bool = false }
 
-pub fn start_evening(number: Int = 1) -> BrowserTab {
-  tab = open_tab("/?evening={number}")
-  tab.set_frame_rate(1)
-  tab.click("Start the night")
-  tab
-}
-
-pub fn start_in_window(width: Int, height: Int, is_touch: Bool, address: Str = "/") -> BrowserTab {
+// Opens the page, and starts the night that its address names. A test that gives a screen is going
+// to measure things, so they're kept from gliding about.
+pub fn start_night(address: Str = "/", screen: Screen? = none) -> BrowserTab {
   tab = open_blank_tab()
-  if is_touch { tab.add_touch_screen() }
-  tab.set_reduced_motion(true)
+
+  // The page moves by its own clock and not by frames, so more of them would only slow a test.
   tab.set_frame_rate(1)
-  tab.resize(width, height)
+  if screen is some(given) {
+    if given.is_touch { tab.add_touch_screen() }
+    tab.set_reduced_motion(true)
+    tab.resize(given.width, given.height)
+  }
+
   tab.visit(address)
   tab.click("Start the night")
   tab
 }
+
+pub fn touch_screen(width: Int, height: Int) -> Screen { Screen { width, height, is_touch: true } }
 
 pub fn dancers(tab: BrowserTab) -> List<Text> { tab.texts(css(".name-tag")) }
 

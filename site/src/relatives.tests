@@ -1,7 +1,5 @@
 import test_tabs { BrowserTab, css }
-import ./player {
-  SilentSpeakers, bring_in, call_it_a_night, cut_to, start_evening, start_night, wait_until,
-}
+import ./player { SilentSpeakers, bring_in, call_it_a_night, cut_to, start_night, wait_until }
 import ./speakers { Speakers }
 
 with test_tabs, Speakers = SilentSpeakers {}
@@ -16,7 +14,7 @@ fn play_for_small_talk(tab: BrowserTab, first: Str, second: Str, tempo: Int) {
 }
 
 test "Mo and her father laugh and leave together as family" {
-  tab = start_evening()
+  tab = start_night(address: "/?evening=1")
   play_for_small_talk(tab, "Whistle Me Home", "Neon Telephone", 1050)
   expect tab.texts(css(".notes h3")) == ["Mo and Walt, a good laugh 8:19 pm"]
   expect tab.texts(css(".notes article p"))[2..] == [
@@ -43,7 +41,7 @@ test "with the same moves in Full house, Carol and Lenny leave as new friends" {
 }
 
 test "Geoff and Bev recall their records, and then quarrel as one family" {
-  tab = start_evening(number: 2)
+  tab = start_night(address: "/?evening=2")
   play_for_small_talk(tab, "Thunder in July", "Houseplant", 900)
   expect tab.texts(css(".notes h3")) == ["Geoff and Bev, a quarrel 8:19 pm"]
   expect tab.texts(css(".notes article p")) == [

@@ -17,12 +17,6 @@ fn counts(tab: BrowserTab) -> (Int, Int) {
   (tab.count(css(".memory")), tab.count(css(".face[data-tip]")))
 }
 
-fn start() -> BrowserTab {
-  tab = start_night()
-  tab.set_frame_rate(1)
-  tab
-}
-
 fn reload(tab: BrowserTab) {
   tab.reload()
   tab.press("escape")
@@ -31,7 +25,7 @@ fn reload(tab: BrowserTab) {
 test "a reload in the middle of a talk starts afresh, and keeps the notes until they're forgotten" {
   set_time_limit(2m)
 
-  tab = start()
+  tab = start_night()
   wait_until(tab, "8:05 pm")
   bring_in(tab, "Neon Telephone", 1180)
   while tab.count(css(".guest.talking")) == 0 { wait(500ms) }
@@ -52,7 +46,7 @@ test "a reload in the middle of a talk starts afresh, and keeps the notes until 
 }
 
 test "a memory is saved on the beat that it's found, and not for being in the headphones" {
-  tab = start()
+  tab = start_night()
   for label in ["Cue Neon Telephone", "Pause", "Listen in the headphones"] { tab.click(label) }
   wait(3s)
   expect tab.stored_keys(:local).is_empty()
@@ -67,7 +61,7 @@ test "a memory is saved on the beat that it's found, and not for being in the he
 test "two tabs keep each other's finds, whether they take turns or play at once" {
   set_time_limit(2m)
 
-  (first, second) = (start(), start())
+  (first, second) = (start_night(), start_night())
   cut_to(first, "Cherry Cola")
   if each(true, false) { finish_blend(first) }
   cut_to(second, "Sunday Ferry")
@@ -126,7 +120,7 @@ test "with storage that's full or holds nonsense, a night can be played to its p
 }
 
 test "what's been found stays on the page if the storage is spoiled or cleared behind its back" {
-  tab = start()
+  tab = start_night()
   wait(1s)
   tab.click("Pause")
   value: Text? = each(some("nonsense"), none)
@@ -135,7 +129,7 @@ test "what's been found stays on the page if the storage is spoiled or cleared b
 }
 
 test "forgetting is offered only while something is known" {
-  tab = start()
+  tab = start_night()
   tab.click("Show the instructions")
   expect not tab.is_visible(forget)
   tab.click("Back to the floor")
@@ -145,7 +139,7 @@ test "forgetting is offered only while something is known" {
 }
 
 test "declining to forget changes nothing" {
-  tab = start()
+  tab = start_night()
   bring_in(tab, "Neon Telephone", 1200)
   wait(4s)
   tab.click("Show the instructions")
@@ -158,7 +152,7 @@ test "declining to forget changes nothing" {
 }
 
 test "forgetting starts a new night with blank notes, even if the storage is full" {
-  tab = start()
+  tab = start_night()
   tab.store(:local, "another-site", "its own")
   bring_in(tab, "Neon Telephone", 1200)
   wait(4s)
@@ -177,14 +171,14 @@ test "forgetting starts a new night with blank notes, even if the storage is ful
 test "another tab forgets too, and saves only what it finds afterward" {
   set_time_limit(2m)
 
-  other = start()
+  other = start_night()
   cut_to(other, "Neon Telephone")
   finish_blend(other)
   cut_to(other, "Cherry Cola")
   finish_blend(other)
   other.click("Pause")
 
-  tab = start()
+  tab = start_night()
   for label in ["Show the instructions", forget, "Forget it all", "Pause"] { tab.click(label) }
   wait(1s)
   expect counts(other) == (0, 0) and other.texts(css(".turntable h2"))[0] == "Cherry Cola"

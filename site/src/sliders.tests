@@ -1,5 +1,5 @@
 import test_tabs { BrowserTab, css, wait }
-import ./player { SilentSpeakers, bring_in, start_in_window, time, wait_until }
+import ./player { SilentSpeakers, bring_in, start_night, time, touch_screen, wait_until }
 import ./speakers { Speakers }
 
 with test_tabs, Speakers = SilentSpeakers {}
@@ -12,7 +12,7 @@ test "a swipe up that begins on a slider scrolls the page, and the blend goes on
   set_time_limit(2m)
 
   slider = sliders[each(0, 1)]
-  tab = start_in_window(390, 800, true)
+  tab = start_night(screen: touch_screen(390, 800))
   wait_until(tab, "8:05 pm")
   bring_in(tab, "Neon Telephone", 1180)
   wait_until(tab, "8:08 pm")
@@ -32,7 +32,7 @@ test "a swipe up that begins on a slider scrolls the page, and the blend goes on
 }
 
 fn cue_on_a_phone() -> BrowserTab {
-  tab = start_in_window(390, 800, true)
+  tab = start_night(screen: touch_screen(390, 800))
   for label in ["Pause", "Cue Neon Telephone", "2 phrases"] { tab.click(label) }
   tab
 }

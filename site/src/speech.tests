@@ -1,6 +1,6 @@
 // All that's said can be read.
 import test_tabs { BrowserTab, css, wait }
-import ./player { SilentSpeakers, bring_in, cut_to, start_in_window, wait_until }
+import ./player { SilentSpeakers, bring_in, cut_to, start_night, touch_screen, wait_until }
 import ./speakers { Speakers }
 
 with test_tabs, Speakers = SilentSpeakers {}
@@ -16,7 +16,7 @@ fn expect_whole_bubbles(tab: BrowserTab) {
 test "on a small tablet, Juno's long speech is inside the hall, with its heading" {
   set_time_limit(2m)
 
-  tab = start_in_window(1024, 670, true, address: "/?evening=1")
+  tab = start_night(address: "/?evening=1", screen: touch_screen(1024, 670))
   wait(40s)
   wait_until(tab, "8:20 pm")
   cut_to(tab, "Thunder in July")
@@ -33,7 +33,7 @@ test "on a small tablet, Juno's long speech is inside the hall, with its heading
 }
 
 test "a speech is whole on a small tablet even when a long title makes the booth taller" {
-  tab = start_in_window(1024, 600, true, address: each("/", "/?evening=1"))
+  tab = start_night(address: each("/", "/?evening=1"), screen: touch_screen(1024, 600))
   bring_in(tab, "Neon Telephone", 1200)
   wait(12s)
   expect tab.texts(css(".bubble b")) == ["Mo, giddy"]

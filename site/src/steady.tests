@@ -1,6 +1,6 @@
 // The booth holds still while its speeds change.
 import test_tabs { BoundingBox, BrowserTab, css }
-import ./player { SilentSpeakers, advice, cut_to, finish_blend, start_in_window }
+import ./player { Screen, SilentSpeakers, advice, cut_to, finish_blend, start_night, touch_screen }
 import ./speakers { Speakers }
 
 with test_tabs, Speakers = SilentSpeakers {}
@@ -23,7 +23,7 @@ fn tap_on_the_spot(tab: BrowserTab, button: Str, times: Int) {
 test "taps on one spot take the next record's speed through 100.0, in both directions" {
   set_time_limit(2m)
 
-  tab = start_in_window(each(320, 390, 402, 1040), 800, true)
+  tab = start_night(screen: touch_screen(each(320, 390, 402, 1040), 800))
   for label in ["Pause", "Cue Pineapple Motel"] { tab.click(label) }
   tap_on_the_spot(tab, "Slow down the next record", 6)
   expect tab.texts(css(".tempo")) == ["118.0", "99.4"]
@@ -56,7 +56,7 @@ const settings = [
 test "in any window, no control moves as the speeds change, and − is beside +" {
   set_time_limit(4m)
 
-  tab = start_in_window(1280, 800, each(true, false))
+  tab = start_night(screen: Screen { width: 1280, height: 800, is_touch: each(true, false) })
   cut_to(tab, "Whistle Me Home")
   finish_blend(tab)
   for label in ["Pause", "Cue Pineapple Motel", "2 phrases"] { tab.click(label) }

@@ -1,5 +1,5 @@
 import test_tabs { wait }
-import ./player { dancers, start_evening, start_night }
+import ./player { dancers, start_night }
 
 test "the night starts, pauses and goes on with the browser's own audio" with test_tabs {
   tab = start_night()
@@ -18,7 +18,6 @@ test "the night starts, pauses and goes on with the browser's own audio" with te
 test "clicking and typing at random never breaks the page" with test_tabs {
   set_time_limit(2m)
 
-  tab = if each(false, true) { start_evening() } else { start_night() }
-  tab.set_frame_rate(1)
+  tab = start_night(address: each("/", "/?evening=1"))
   expect tab.run_random_steps(60) succeeds
 }
