@@ -1,5 +1,7 @@
 import test_tabs { css, wait }
-import ./player { SilentSpeakers, advice, bring_in, dancers, finish_blend, start_night, time }
+import ./player {
+  SilentSpeakers, advice, blend_in, cut_to, dancers, finish_blend, start_night, time,
+}
 import ./speakers { Speakers }
 
 with test_tabs, Speakers = SilentSpeakers {}
@@ -58,7 +60,7 @@ test "the advice and the chart follow the speeds and the length" {
 
 test "a blend puts two years on one floor, and then hands over" {
   tab = start_night()
-  bring_in(tab, "Neon Telephone", 1200)
+  blend_in(tab, "Neon Telephone", 1200)
   expect tab.is_disabled("In 4…") and tab.is_disabled("Cue Houseplant")
   expect tab.is_disabled("Quick cut")
   wait(6s)
@@ -119,7 +121,7 @@ test "speeds that are matched too late aren't good news until the beats are back
 
 test "the DJ isn't sent to both turntables when one will do" {
   tab = start_night()
-  for label in ["Cue Leave a Light On", "Quick cut", "Bring it in"] { tab.click(label) }
+  cut_to(tab, "Leave a Light On")
   finish_blend(tab)
   tab.click("2 phrases")
   tab.click("Cue Whistle Me Home")
@@ -133,9 +135,7 @@ test "the DJ isn't sent to both turntables when one will do" {
 test "a blend can be set up during a pause, and starting it ends the pause" {
   tab = start_night()
   tab.click("Pause")
-  tab.click("Cue Houseplant")
-  tab.click("Quick cut")
-  tab.click("Bring it in")
+  cut_to(tab, "Houseplant")
   wait(5s)
   expect tab.texts(css(".turntable h2")) == ["Houseplant", "Nothing yet"]
 }

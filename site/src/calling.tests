@@ -1,7 +1,7 @@
 // Calls, as they're made on the page.
 import test_tabs { BrowserTab, css, open_tab, wait }
 import ./player {
-  SilentSpeakers, bring_in, call_it_a_night, cut_to, dancers, start_night, time, wait_until,
+  SilentSpeakers, blend_in, call_it_a_night, cut_to, dancers, start_night, time, wait_until,
 }
 import ./rules/guests { Guest }
 import ./speakers { Speakers }
@@ -32,7 +32,7 @@ fn cut_to_cherry_cola() -> BrowserTab {
 test "Kit is called from the guest list, talks to Juno, and leaves with Juno" {
   tab = start_night()
   wait_until(tab, "8:05 pm")
-  bring_in(tab, "Cherry Cola", 1200)
+  blend_in(tab, "Cherry Cola", 1200)
   wait_until(tab, "8:07 pm")
   expect calls_left(tab) == "3 calls left"
   tab.click("Call Kit")
@@ -90,7 +90,7 @@ test "the guest list offers to call just those whom a call would get up" {
 test "a call's button keeps the focus as its guest gets up, and as their pair moves down the list" {
   tab = start_night(address: "/?evening=1")
   wait_until(tab, "8:18 pm")
-  bring_in(tab, "Cherry Cola", 1200)
+  blend_in(tab, "Cherry Cola", 1200)
   wait_until(tab, "8:21 pm")
   tab.press_in("Call Kit", "enter")
   wait_beats(1)
@@ -132,7 +132,7 @@ test "a call soon after another adds its name, and a new night begins with nothi
 
 test "a call that couldn't work says why, and uses nothing" {
   tab = start_night(address: "/?evening=1")
-  bring_in(tab, "Neon Telephone", 1180, length: "4 phrases")
+  blend_in(tab, "Neon Telephone", 1180, phrases: 4)
   wait_until(tab, "8:06 pm")
   tab.type("Speed of the next record", "1030")
   wait_until(tab, "8:07 pm")

@@ -1,6 +1,8 @@
 import test_tabs { BrowserTab, css, wait }
 import ./music/synth { Synth }
-import ./player { SilentSpeakers, advice, dancers, finish_blend, start_night, time, wait_until }
+import ./player {
+  SilentSpeakers, advice, cut_to, dancers, finish_blend, line_up_cut, start_night, time, wait_until,
+}
 import ./rules/mixer { fastest, slowest }
 import ./rules/records { Record }
 import ./speakers { Speakers }
@@ -11,7 +13,7 @@ with test_tabs, Speakers = SilentSpeakers {}
 fn cut_at_five_past(title: Str) -> BrowserTab {
   tab = start_night()
   wait_until(tab, "8:05 pm")
-  for label in ["Cue {title}", "Quick cut"] { tab.click(label) }
+  line_up_cut(tab, title)
   expect advice(tab) == "A cut works at any speed, but nobody gets to talk."
   expect tab.count(css(".advice.bad, .beat")) == 0 and tab.count(css(".in-step")) == 1
   tab.click("Bring it in")
@@ -92,14 +94,13 @@ test "no record rings on after a cut, even one that's sped up while its long not
 
   record = each(Record.all)
   tab = start_night()
-  tab.click("Quick cut")
   if record != :mirrorball {
-    for label in ["Cue {record.title}", "Bring it in"] { tab.click(label) }
+    cut_to(tab, record.title)
     finish_blend(tab)
   }
 
   tab.type("Speed of the playing record", "{slowest(record)}")
-  tab.click(if record == :ferry { "Cue Houseplant" } else { "Cue Sunday Ferry" })
+  line_up_cut(tab, if record == :ferry { "Houseplant" } else { "Sunday Ferry" })
   wait_until(tab, "8:03 pm")
   tab.type("Speed of the playing record", "{fastest(record)}")
 

@@ -1,6 +1,6 @@
 import test_tabs { BrowserTab, css, wait }
 import ./player {
-  SilentSpeakers, bring_in, call_it_a_night, cut_to, dancers, finish_blend, start_night, time,
+  SilentSpeakers, blend_in, call_it_a_night, cut_to, dancers, finish_blend, start_night, time,
   wait_until,
 }
 import ./speakers { Speakers }
@@ -28,13 +28,13 @@ test "the account tells of a reunion, a new friendship and a quarrel" {
   set_time_limit(2m)
 
   tab = start_night()
-  bring_in(tab, "Neon Telephone", 1200)
+  blend_in(tab, "Neon Telephone", 1200)
   finish_blend(tab)
-  bring_in(tab, "Sunrise Again", 1200)
+  blend_in(tab, "Sunrise Again", 1200)
   finish_blend(tab)
-  bring_in(tab, "Mirrorball Heart", 1200, length: "Quick cut")
+  cut_to(tab, "Mirrorball Heart", tempo: 1200)
   wait(20s)
-  bring_in(tab, "Neon Telephone", 1200, length: "3 phrases")
+  blend_in(tab, "Neon Telephone", 1200, phrases: 3)
   finish_blend(tab)
   call_it_a_night(tab)
 
@@ -57,7 +57,7 @@ test "the account tells of a reunion, a new friendship and a quarrel" {
 test "the newlyweds don't say that nothing changed above a photograph of two relatives" {
   tab = start_night()
   wait(10s)
-  bring_in(tab, "Cherry Cola", 1200, length: "3 phrases")
+  blend_in(tab, "Cherry Cola", 1200, phrases: 3)
   while tab.count(css(".bubble")) == 0 { wait(500ms) }
   call_it_a_night(tab)
   expect tab.has_text(css(".score"), "0 of 7 pairs made up")
@@ -69,9 +69,9 @@ test "the newlyweds don't say that nothing changed above a photograph of two rel
 
 test "Kit isn't said to have nearly spoken, after a whole conversation" {
   tab = start_night()
-  bring_in(tab, "Neon Telephone", 1200, length: "Quick cut")
+  cut_to(tab, "Neon Telephone", tempo: 1200)
   wait(15s)
-  bring_in(tab, "Sunrise Again", 1200, length: "4 phrases")
+  blend_in(tab, "Sunrise Again", 1200, phrases: 4)
   finish_blend(tab)
   expect tab.texts(css(".bubble b")) == ["Kit, sore"]
   call_it_a_night(tab)
@@ -149,7 +149,7 @@ test "a conversation that's still going on at midnight counts" {
   tab = start_night()
   tab.type("Speed of the playing record", "1200")
   wait(468200ms)
-  bring_in(tab, "Neon Telephone", 1200)
+  blend_in(tab, "Neon Telephone", 1200)
   wait(15s)
   expect tab.texts(css(".score")) == ["Midnight · 1 of 7 pairs made up"]
   expect tab.texts(css(".couple small"))
@@ -158,7 +158,7 @@ test "a conversation that's still going on at midnight counts" {
 
 test "a second night starts afresh, even from the middle of a blend, but keeps what was learned" {
   tab = start_night()
-  bring_in(tab, "Neon Telephone", 1200, length: "4 phrases")
+  blend_in(tab, "Neon Telephone", 1200, phrases: 4)
   wait(12s)
   call_it_a_night(tab)
   expect tab.texts(css(".couple h3")) == ["Mo & Geoff"]
@@ -175,17 +175,22 @@ test "the night can be won from the booth" {
   set_time_limit(2m)
 
   tab = start_night()
-  for (title, tempo, length) in [
-    ("Neon Telephone", 1160, "2 phrases"),
-    ("Run with Foxes", 1120, "2 phrases"),
-    ("Mirrorball Heart", 1140, "Quick cut"),
-    ("Cherry Cola", 1200, "3 phrases"),
-    ("Umbrella Weather", 1120, "2 phrases"),
-    ("Whistle Me Home", 1000, "Quick cut"),
-    ("Sunday Ferry", 950, "2 phrases"),
+  for (title, tempo, phrases) in [
+    ("Neon Telephone", 1160, 2),
+    ("Run with Foxes", 1120, 2),
+    ("Mirrorball Heart", 1140, 0),
+    ("Cherry Cola", 1200, 3),
+    ("Umbrella Weather", 1120, 2),
+    ("Whistle Me Home", 1000, 0),
+    ("Sunday Ferry", 950, 2),
   ] {
     expect tab.count(css("header .primary")) == 0
-    bring_in(tab, title, tempo, length: length)
+    if phrases == 0 {
+      cut_to(tab, title, tempo: tempo)
+    } else {
+      blend_in(tab, title, tempo, phrases: phrases)
+    }
+
     finish_blend(tab)
     wait(15s)
   }

@@ -1,7 +1,7 @@
 // Evenings, as they're played from the booth.
 import test_tabs { BrowserTab, css, open_tab, role, wait }
 import ./player {
-  SilentSpeakers, bring_in, call_it_a_night, cut_to, dancers, start_night, time, wait_until,
+  SilentSpeakers, blend_in, call_it_a_night, cut_to, dancers, start_night, time, wait_until,
 }
 import ./rules/guests { Guest }
 import ./speakers { Speakers }
@@ -64,7 +64,7 @@ test "a taxi is said to be waiting until a talk has ended, and then to be sent a
   wait_until(tab, "8:40 pm")
   expect cabs(tab) == ["Geoff"]
   expect dancers(tab).has("Geoff ’78") and taxi_of(tab, "parents") == "Taxi 8:30 pm, waiting"
-  bring_in(tab, "Neon Telephone", 1180)
+  blend_in(tab, "Neon Telephone", 1180)
   wait_until(tab, "8:41 pm")
 
   // From here on, the page is read in the middle of each beat.
@@ -94,7 +94,7 @@ test "someone who goes after a quarrel has no more tries, and adds nothing to th
   wait_until(tab, "8:15 pm")
   cut_to(tab, "Thunder in July")
   wait_until(tab, "8:22 pm")
-  bring_in(tab, "Sunday Ferry", 900)
+  blend_in(tab, "Sunday Ferry", 900)
   wait_until(tab, "8:27 pm")
   expect tab.texts(css(".bubble b")) == ["Mo, sore"]
   wait_until(tab, "8:34 pm")
@@ -164,7 +164,7 @@ test "the photographs tell who stayed for small talk, who went early and who nev
   tab = start_night(address: "/?evening=1")
   cut_to(tab, "Leave a Light On")
   wait_until(tab, "8:10 pm")
-  bring_in(tab, "Houseplant", 880, length: "3 phrases")
+  blend_in(tab, "Houseplant", 880, phrases: 3)
   wait_until(tab, "8:26 pm")
   expect [taxi_of(tab, "friends"), taxi_of(tab, "pen_pals")] == ["Taxi 9:30 pm", "Taxi 8:50 pm"]
   wait_until(tab, "8:27 pm")

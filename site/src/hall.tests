@@ -1,5 +1,5 @@
 import test_tabs { BrowserTab, css, wait }
-import ./player { SilentSpeakers, bring_in, start_night }
+import ./player { SilentSpeakers, blend_in, cut_to, start_night }
 import ./speakers { Speakers }
 
 with test_tabs, Speakers = SilentSpeakers {}
@@ -20,9 +20,9 @@ test "talkers stand at their own window, each in the mood of their own memory" {
   set_time_limit(2m)
 
   tab = start_night()
-  bring_in(tab, "Cherry Cola", 1200, length: "Quick cut")
+  cut_to(tab, "Cherry Cola", tempo: 1200)
   wait(16s)
-  bring_in(tab, "Umbrella Weather", 1120)
+  blend_in(tab, "Umbrella Weather", 1120)
   wait(15s)
   expect stands_at(tab, "bev", 456, 204) and stands_at(tab, "carol", 504, 204)
   expect stands_at(tab, "winston", 211, 204) and stands_at(tab, "dez", 259, 204)
@@ -37,7 +37,7 @@ test "the floor takes a record's color, and its platter turns, only once it can 
   wait(1s)
   expect (tab.count(disco), tab.count(synth_pop)) == (32, 0)
   expect tab.count(css(".turning")) == 1
-  bring_in(tab, "Neon Telephone", 1200)
+  blend_in(tab, "Neon Telephone", 1200)
   wait(3s)
   expect (tab.count(disco), tab.count(synth_pop)) == (16, 16)
   expect tab.count(css(".turning")) == 2

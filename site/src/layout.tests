@@ -1,6 +1,6 @@
 import test_tabs { BrowserTab, css, open_tab, role, wait }
 import ./player {
-  SilentSpeakers, bring_in, call_it_a_night, cut_to, start_night, time, touch_screen, wait_until,
+  SilentSpeakers, blend_in, call_it_a_night, cut_to, start_night, time, touch_screen, wait_until,
 }
 import ./rules/guests { Guest }
 import ./speakers { Speakers }
@@ -12,7 +12,7 @@ test "the game and the album fit a phone, a tablet and a laptop" {
 
   tab = start_night()
   tab.resize(each(360, 800, 1024, 1280), 800)
-  bring_in(tab, "Neon Telephone", 1200)
+  blend_in(tab, "Neon Telephone", 1200)
   wait(13s)
   expect not tab.overflows_horizontally(css("html"))
   expect not tab.overflows_horizontally(css(".turntable, .blend-panel, .pair"))
@@ -49,7 +49,7 @@ test "on a phone a waiting taxi is in view in the hall, and no taxi leaves durin
   tab.resize(390, 800)
   wait(80s)
   wait_until(tab, "8:40 pm")
-  bring_in(tab, "Neon Telephone", 1180)
+  blend_in(tab, "Neon Telephone", 1180)
   cab = tab.bounding_box(role(:img, "Geoff’s taxi"))
   expect cab.width >= 60.0 and 0.0 <= cab.y and cab.y + cab.height <= 800.0
   expect_a_tidy_hall(tab)
@@ -138,7 +138,7 @@ test "on a phone, Kit is called by keyboard, the focus stays, and the DJ's words
   tab = start_night()
   tab.resize(390, 800)
   wait_until(tab, "8:05 pm")
-  bring_in(tab, "Cherry Cola", 1200)
+  blend_in(tab, "Cherry Cola", 1200)
   wait_until(tab, "8:07 pm")
   while not tab.is_focused("Call Kit") { tab.press("tab") }
   (stage, button) = (tab.bounding_box(css(".stage")), tab.bounding_box("Call Kit"))

@@ -1,5 +1,5 @@
 import test_tabs { css, role, wait }
-import ./player { SilentSpeakers, bring_in, finish_blend, start_night }
+import ./player { SilentSpeakers, blend_in, finish_blend, start_night }
 import ./speakers { Speakers }
 
 with test_tabs, Speakers = SilentSpeakers {}
@@ -10,7 +10,7 @@ test "requests arrive through the night, and each goes once its writer hears the
   tab.click("Cue Neon Telephone")
   wait(1s)
   expect tab.texts(css(".signature")) == ["Mo", "Priya", "Kit"]
-  bring_in(tab, "Neon Telephone", 1200)
+  blend_in(tab, "Neon Telephone", 1200)
   wait(3s)
   expect tab.texts(css(".signature")) == ["Priya", "Kit"]
   wait(30s)
@@ -25,7 +25,7 @@ test "a memory is noted only once its record has been heard" {
   wait(1s)
   expect tab.count(css(".memory")) == 3 and tab.count(css(".memories .unknown")) == 39
   expect tab.is_visible(role(:img, "Mirrorball Heart makes Geoff giddy"))
-  bring_in(tab, "Umbrella Weather", 1100)
+  blend_in(tab, "Umbrella Weather", 1100)
   wait(3s)
   expect tab.count(css(".memory")) == 6 and tab.count(css(".face[data-tip]")) == 6
   expect tab.is_visible(role(:img, "Umbrella Weather makes Dez wistful"))
@@ -35,12 +35,12 @@ test "a memory is noted only once its record has been heard" {
 test "the list says who has made up and who has quarreled" {
   tab = start_night()
   expect tab.is_visible(role(:tab, "Who should talk (0 of 7)"))
-  bring_in(tab, "Neon Telephone", 1140)
+  blend_in(tab, "Neon Telephone", 1140)
   finish_blend(tab)
 
   // Mo and Geoff are still talking, so how it goes isn't given away.
   expect tab.count(css(".guest.talking")) == 2 and tab.texts(css(".standing")).is_empty()
-  bring_in(tab, "Sunrise Again", 1200)
+  blend_in(tab, "Sunrise Again", 1200)
   wait(40s)
   expect tab.is_visible(role(:tab, "Who should talk (1 of 7)"))
   expect tab.texts(css("[data-tie=parents] .standing")) == ["Talked at last."]
@@ -56,7 +56,7 @@ test "what was overheard is kept, and never runs ahead of what's been said" {
   tab = start_night()
   tab.click("Overheard")
   expect tab.has_text(css(".notes"), "Nobody has talked yet.")
-  bring_in(tab, "Neon Telephone", 1200)
+  blend_in(tab, "Neon Telephone", 1200)
   wait(16s)
   expect tab.texts(css(".notes h3")) == ["Mo and Geoff, talking 8:05 pm"]
   expect tab.texts(css(".notes article b")) == ["Mo:", "Geoff:"]

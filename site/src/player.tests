@@ -45,16 +45,28 @@ pub fn wait_until(tab: BrowserTab, minute: Str) {
 pub fn advice(tab: BrowserTab) -> Text { tab.texts(css(".advice")).join("") }
 
 // Cues a record, sets both turntables to one tempo and starts the blend.
-pub fn bring_in(tab: BrowserTab, title: Str, tempo: Int, length: Str = "2 phrases") {
+pub fn blend_in(tab: BrowserTab, title: Str, tempo: Int, phrases: Int = 2) {
   tab.click("Cue {title}")
-  tab.type("Speed of the playing record", "{tempo}")
-  tab.type("Speed of the next record", "{tempo}")
-  tab.click(length)
+  set_both_speeds(tab, tempo)
+  tab.click("{phrases} phrases")
   tab.click("Bring it in")
 }
 
-pub fn cut_to(tab: BrowserTab, title: Str) {
-  for label in ["Cue {title}", "Quick cut", "Bring it in"] { tab.click(label) }
+// A cut works at any speeds, so the turntables are left alone unless there's a tempo.
+pub fn cut_to(tab: BrowserTab, title: Str, tempo: Int? = none) {
+  line_up_cut(tab, title)
+  if tempo is some(both) { set_both_speeds(tab, both) }
+  tab.click("Bring it in")
+}
+
+// This stops short of "Bring it in", for a test that has more to do first.
+pub fn line_up_cut(tab: BrowserTab, title: Str) {
+  for label in ["Cue {title}", "Quick cut"] { tab.click(label) }
+}
+
+fn set_both_speeds(tab: BrowserTab, tempo: Int) {
+  tab.type("Speed of the playing record", "{tempo}")
+  tab.type("Speed of the next record", "{tempo}")
 }
 
 pub fn finish_blend(tab: BrowserTab) {

@@ -1,5 +1,5 @@
 import test_tabs { BrowserTab, css }
-import ./player { SilentSpeakers, bring_in, call_it_a_night, cut_to, start_night, wait_until }
+import ./player { SilentSpeakers, blend_in, call_it_a_night, cut_to, start_night, wait_until }
 import ./speakers { Speakers }
 
 with test_tabs, Speakers = SilentSpeakers {}
@@ -8,7 +8,7 @@ with test_tabs, Speakers = SilentSpeakers {}
 fn play_for_small_talk(tab: BrowserTab, first: Str, second: Str, tempo: Int) {
   cut_to(tab, first)
   wait_until(tab, "8:10 pm")
-  bring_in(tab, second, tempo, length: "3 phrases")
+  blend_in(tab, second, tempo, phrases: 3)
   wait_until(tab, "8:28 pm")
   tab.click("Overheard")
 }

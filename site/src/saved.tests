@@ -1,7 +1,7 @@
 // These use the browser's own audio, since a page can't reach a test's speakers while it reloads.
 import test_tabs { BrowserTab, css, open_blank_tab, role, wait }
 import ./player {
-  bring_in, call_it_a_night, cut_to, dancers, finish_blend, start_night, time, wait_until,
+  blend_in, call_it_a_night, cut_to, dancers, finish_blend, start_night, time, wait_until,
 }
 import ./rules/guests { mood_of }
 
@@ -27,7 +27,7 @@ test "a reload in the middle of a talk starts afresh, and keeps the notes until 
 
   tab = start_night()
   wait_until(tab, "8:05 pm")
-  bring_in(tab, "Neon Telephone", 1180)
+  blend_in(tab, "Neon Telephone", 1180)
   while tab.count(css(".guest.talking")) == 0 { wait(500ms) }
   tab.reload()
   expect tab.is_visible("Start the night")
@@ -110,7 +110,7 @@ test "with storage that's full or holds nonsense, a night can be played to its p
   tab.visit("/")
   expect counts(tab) == (0, 0)
   tab.click("Start the night")
-  bring_in(tab, "Neon Telephone", 1200)
+  blend_in(tab, "Neon Telephone", 1200)
   finish_blend(tab)
   expect knows(tab, mo_is_giddy)
   call_it_a_night(tab)
@@ -140,7 +140,7 @@ test "forgetting is offered only while something is known" {
 
 test "declining to forget changes nothing" {
   tab = start_night()
-  bring_in(tab, "Neon Telephone", 1200)
+  blend_in(tab, "Neon Telephone", 1200)
   wait(4s)
   tab.click("Show the instructions")
   (screen, keys) = (tab.screen(), tab.stored_keys(:local))
@@ -154,7 +154,7 @@ test "declining to forget changes nothing" {
 test "forgetting starts a new night with blank notes, even if the storage is full" {
   tab = start_night()
   tab.store(:local, "another-site", "its own")
-  bring_in(tab, "Neon Telephone", 1200)
+  blend_in(tab, "Neon Telephone", 1200)
   wait(4s)
   tab.set_storage_full(each(false, true))
   for label in ["Show the instructions", forget, "Forget it all"] { tab.click(label) }

@@ -1,5 +1,5 @@
 import test_tabs { BrowserTab, css, wait }
-import ./player { SilentSpeakers, bring_in, start_night, time, touch_screen, wait_until }
+import ./player { SilentSpeakers, blend_in, start_night, time, touch_screen, wait_until }
 import ./speakers { Speakers }
 
 with test_tabs, Speakers = SilentSpeakers {}
@@ -14,7 +14,7 @@ test "a swipe up that begins on a slider scrolls the page, and the blend goes on
   slider = sliders[each(0, 1)]
   tab = start_night(screen: touch_screen(390, 800))
   wait_until(tab, "8:05 pm")
-  bring_in(tab, "Neon Telephone", 1180)
+  blend_in(tab, "Neon Telephone", 1180)
   wait_until(tab, "8:08 pm")
   box = tab.bounding_box(slider)
   (x, y) = (box.width / 5.0, box.height / 2.0)

@@ -1,6 +1,6 @@
 import test_tabs { BrowserTab, css, wait }
 import ./music/mix
-import ./player { SilentSpeakers, bring_in, dancers, start_night }
+import ./player { SilentSpeakers, blend_in, dancers, start_night }
 import ./rules/mixer { Mixer }
 
 with test_tabs, Speakers = SilentSpeakers {}
@@ -55,7 +55,7 @@ test "the speakers are switched on in the click that starts the night, and in ea
 test "the speakers are sent the room's mix, beat for beat, through a blend and out of it" {
   tab = start_night()
   wait(100ms)
-  bring_in(tab, "Neon Telephone", 1200)
+  blend_in(tab, "Neon Telephone", 1200)
   wait(20s)
 
   var mixer = Mixer(:mirrorball)
@@ -79,7 +79,7 @@ fn hall_after(tab: BrowserTab, keys: Str) -> List<Text> {
   tab.click("Cue Neon Telephone")
   for key in keys.words() { tab.press(key) }
   wait(10s)
-  bring_in(tab, "Neon Telephone", 1200)
+  blend_in(tab, "Neon Telephone", 1200)
   wait(15s)
   tab.texts(css("[role=timer], .name-tag, .bubble b, .signature"))
 }

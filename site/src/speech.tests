@@ -1,6 +1,6 @@
 // All that's said can be read.
 import test_tabs { BrowserTab, css, wait }
-import ./player { SilentSpeakers, bring_in, cut_to, start_night, touch_screen, wait_until }
+import ./player { SilentSpeakers, blend_in, cut_to, start_night, touch_screen, wait_until }
 import ./speakers { Speakers }
 
 with test_tabs, Speakers = SilentSpeakers {}
@@ -21,7 +21,7 @@ test "on a small tablet, Juno's long speech is inside the hall, with its heading
   wait_until(tab, "8:20 pm")
   cut_to(tab, "Thunder in July")
   wait_until(tab, "8:30 pm")
-  bring_in(tab, "Houseplant", 900)
+  blend_in(tab, "Houseplant", 900)
   wait_until(tab, "8:36 pm")
   wait(3 * 1m / 90)
   expect tab.texts(css(".bubble b")) == ["Mo, sore", "Juno, tender"]
@@ -34,7 +34,7 @@ test "on a small tablet, Juno's long speech is inside the hall, with its heading
 
 test "a speech is whole on a small tablet even when a long title makes the booth taller" {
   tab = start_night(address: each("/", "/?evening=1"), screen: touch_screen(1024, 600))
-  bring_in(tab, "Neon Telephone", 1200)
+  blend_in(tab, "Neon Telephone", 1200)
   wait(12s)
   expect tab.texts(css(".bubble b")) == ["Mo, giddy"]
   expect_whole_bubbles(tab)

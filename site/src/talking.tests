@@ -1,5 +1,5 @@
 import test_tabs { css, wait }
-import ./player { SilentSpeakers, bring_in, dancers, finish_blend, start_night, wait_until }
+import ./player { SilentSpeakers, blend_in, cut_to, dancers, finish_blend, start_night, wait_until }
 import ./speakers { Speakers }
 
 with test_tabs, Speakers = SilentSpeakers {}
@@ -7,7 +7,7 @@ with test_tabs, Speakers = SilentSpeakers {}
 test "a ring closes over a phrase, and then the two step aside and talk" {
   // At 120 a beat is half a second. The blend starts on beat 4, and Geoff is up on beat 7.
   tab = start_night()
-  bring_in(tab, "Neon Telephone", 1200)
+  blend_in(tab, "Neon Telephone", 1200)
   wait(6100ms)
   expect tab.attribute(css(".gathered"), "stroke-dasharray") == "5 16"
   wait(5s)
@@ -28,7 +28,7 @@ test "a ring closes over a phrase, and then the two step aside and talk" {
 test "a blend from a full floor has Mo and Geoff talking 18 beats in, and they laugh" {
   tab = start_night()
   wait_until(tab, "8:05 pm")
-  bring_in(tab, "Neon Telephone", 1180)
+  blend_in(tab, "Neon Telephone", 1180)
   wait_until(tab, "8:06 pm")
   wait(17 * 1m / 118)
   expect tab.count(css(".guest.talking")) == 0
@@ -41,7 +41,7 @@ test "a blend from a full floor has Mo and Geoff talking 18 beats in, and they l
 
 test "no ring forms between two who have made up, or while one of them is sitting down" {
   tab = start_night()
-  bring_in(tab, "Neon Telephone", 1200, length: "4 phrases")
+  blend_in(tab, "Neon Telephone", 1200, phrases: 4)
   wait(6s)
   expect tab.count(css(".courage")) == 1
   tab.type("Speed of the next record", "1026")
@@ -51,7 +51,7 @@ test "no ring forms between two who have made up, or while one of them is sittin
   finish_blend(tab)
   wait(20s)
 
-  bring_in(tab, "Mirrorball Heart", 1200)
+  blend_in(tab, "Mirrorball Heart", 1200)
   wait(8s)
   expect dancers(tab).has("Mo ’84") and dancers(tab).has("Geoff ’78")
   expect tab.count(css(".courage")) == 0
@@ -59,9 +59,9 @@ test "no ring forms between two who have made up, or while one of them is sittin
 
 test "two conversations at once have a window each" {
   tab = start_night()
-  bring_in(tab, "Cherry Cola", 1200, length: "Quick cut")
+  cut_to(tab, "Cherry Cola", tempo: 1200)
   wait(16s)
-  bring_in(tab, "Umbrella Weather", 1120)
+  blend_in(tab, "Umbrella Weather", 1120)
   wait(15s)
   expect tab.texts(css(".bubble b")) == ["Bev, wistful", "Winston, giddy"]
   expect tab.attribute(css(".bubble:first-child"), "style")
@@ -70,9 +70,9 @@ test "two conversations at once have a window each" {
 
 test "three conversations at once are all shown, each at its own window" {
   tab = start_night()
-  bring_in(tab, "Cherry Cola", 1200, length: "Quick cut")
+  cut_to(tab, "Cherry Cola", tempo: 1200)
   wait(16s)
-  bring_in(tab, "Pineapple Motel", 1100)
+  blend_in(tab, "Pineapple Motel", 1100)
   wait(16s)
   expect tab.texts(css(".bubble b")) == ["Priya, giddy", "Winston, giddy", "Walt, giddy"]
   expect tab.count(css(".guest.talking")) == 6
