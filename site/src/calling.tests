@@ -1,7 +1,8 @@
 // Calls, as they're made on the page.
 import test_tabs { BrowserTab, css, open_tab, wait }
 import ./player {
-  SilentSpeakers, blend_in, call_it_a_night, cut_to, dancers, start_night, time, wait_until,
+  SilentSpeakers, beats_played, blend_in, call_it_a_night, cut_to, dancers, start_night,
+  talker_count, time, wait_until,
 }
 import ./rules/guests { Guest }
 import ./speakers { Speakers }
@@ -12,12 +13,9 @@ fn calls_left(tab: BrowserTab) -> Text { tab.texts(css(".calls-left")).join("") 
 
 fn said(tab: BrowserTab) -> List<Text> { tab.texts(css(".hall [role=log].said p")) }
 
-fn talkers(tab: BrowserTab) -> Int { tab.count(css(".guest.talking")) }
-
-// The speakers are sent each beat as it begins.
 fn wait_beats(count: Int) {
-  target = Speakers.play_beat.calls.size + count
-  while Speakers.play_beat.calls.size < target { wait(100ms) }
+  target = beats_played() + count
+  while beats_played() < target { wait(100ms) }
 }
 
 // This stops on the first beat of 8:07, when Kit, Winston and Walt are listening.
@@ -40,9 +38,9 @@ test "Kit is called from the guest list, talks to Juno, and leaves with Juno" {
   wait_beats(1)
   expect dancers(tab) == ["Geoff ’78", "Bev ’66", "Juno ’78", "Kit ’66"]
   wait_until(tab, "8:11 pm")
-  expect dancers(tab)[3..] == ["Kit ’66", "Winston ’66", "Walt ’66"] and talkers(tab) == 0
+  expect dancers(tab)[3..] == ["Kit ’66", "Winston ’66", "Walt ’66"] and talker_count(tab) == 0
   wait_beats(1)
-  expect tab.texts(css(".bubble b")) == ["Juno, giddy"] and talkers(tab) == 2
+  expect tab.texts(css(".bubble b")) == ["Juno, giddy"] and talker_count(tab) == 2
   call_it_a_night(tab)
   expect tab.texts(css(".couple h3")) == ["Juno & Kit"]
 }

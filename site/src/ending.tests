@@ -1,7 +1,7 @@
 import test_tabs { BrowserTab, css, wait }
 import ./player {
-  SilentSpeakers, blend_in, call_it_a_night, cut_to, dancers, finish_blend, start_night, time,
-  wait_until,
+  SilentSpeakers, beats_played, blend_in, call_it_a_night, cut_to, dancers, finish_blend,
+  start_night, time, wait_until,
 }
 import ./speakers { Speakers }
 
@@ -19,9 +19,9 @@ test "a night with no blends ends at midnight with everyone alone" {
   expect Speakers.hush.calls.size == 1
   expect tab.texts(css(".score")) == ["Midnight · 0 of 7 pairs made up"]
   expect tab.count(css(".couple")) == 0 and tab.count(css(".single")) == 14
-  beats = Speakers.play_beat.calls.size
+  beats = beats_played()
   wait(5s)
-  expect beats == 960 and Speakers.play_beat.calls.size == 960
+  expect beats == 960 and beats_played() == 960
 }
 
 test "the account tells of a reunion, a new friendship and a quarrel" {
@@ -133,7 +133,7 @@ test "the booth's keys do nothing once the night is over, and the next one start
   for key in ["p", "b", "m", "?"] { tab.press(key) }
   wait(5s)
   expect tab.is_visible("Who left with whom") and not tab.is_visible("Back to the floor")
-  expect Speakers.play_beat.calls.size == 1
+  expect beats_played() == 1
 
   tab.click("Play the night again")
   tab.click("Cue Neon Telephone")

@@ -1,7 +1,8 @@
 // Evenings, as they're played from the booth.
 import test_tabs { BrowserTab, css, open_tab, role, wait }
 import ./player {
-  SilentSpeakers, blend_in, call_it_a_night, cut_to, dancers, start_night, time, wait_until,
+  SilentSpeakers, blend_in, call_it_a_night, cut_to, dancers, start_night, talker_count, time,
+  wait_until,
 }
 import ./rules/guests { Guest }
 import ./speakers { Speakers }
@@ -29,8 +30,6 @@ fn in_hall(tab: BrowserTab) -> Text {
 fn cabs(tab: BrowserTab) -> List<Text> { tab.texts(css(".cab")) }
 
 fn news(tab: BrowserTab) -> List<Text> { tab.texts(css("[role=log].news p")) }
-
-fn talkers(tab: BrowserTab) -> Int { tab.count(css(".guest.talking")) }
 
 test "the list gives each pair's two times, earliest taxi first, and none in Full house" {
   expect timings(start_night()).is_empty()
@@ -69,16 +68,16 @@ test "a taxi is said to be waiting until a talk has ended, and then to be sent a
 
   // From here on, the page is read in the middle of each beat.
   wait(17 * 1m / 118 + 200ms)
-  expect talkers(tab) == 0
+  expect talker_count(tab) == 0
   for _ in 0..32 {
     wait(1m / 118)
-    expect talkers(tab) == 2 and taxi_of(tab, "parents") == "Taxi 8:30 pm, waiting"
+    expect talker_count(tab) == 2 and taxi_of(tab, "parents") == "Taxi 8:30 pm, waiting"
     expect is_listed(tab, 1, "parents") and cabs(tab) == ["Geoff"]
     expect (taxi_of(tab, "pen_pals") == "Taxi 8:50 pm") == (time(tab) < "8:50 pm")
   }
 
   wait(1m / 118)
-  expect talkers(tab) == 0 and taxi_of(tab, "parents") == "Taxi 8:30 pm, sent away"
+  expect talker_count(tab) == 0 and taxi_of(tab, "parents") == "Taxi 8:30 pm, sent away"
   expect taxi_of(tab, "pen_pals") == "Taxi 8:50 pm, gone" and cabs(tab).is_empty()
   expect is_listed(tab, 1, "friends") and is_listed(tab, 6, "parents")
   wait(7m)
@@ -99,7 +98,7 @@ test "someone who goes after a quarrel has no more tries, and adds nothing to th
   expect tab.texts(css(".bubble b")) == ["Mo, sore"]
   wait_until(tab, "8:34 pm")
   wait(3 * 1m / 90)
-  expect talkers(tab) == 2 and taxi_of(tab, "parents") == "Taxi 8:30 pm, waiting"
+  expect talker_count(tab) == 2 and taxi_of(tab, "parents") == "Taxi 8:30 pm, waiting"
   expect is_listed(tab, 1, "parents") and tab.count(css(".standing")) == 0
   wait_until(tab, "8:35 pm")
   expect taxi_of(tab, "parents") == "Taxi 8:30 pm, gone" and is_listed(tab, 7, "parents")

@@ -1,5 +1,5 @@
-import test_tabs { css, wait }
-import ./player { SilentSpeakers, start_night, time }
+import test_tabs { BoundingBox, css, wait }
+import ./player { SilentSpeakers, is_inside, start_night, time }
 import ./speakers { Speakers }
 
 with test_tabs, Speakers = SilentSpeakers {}
@@ -72,8 +72,7 @@ test "wherever the hall is pinned, all that takes the focus is wholly in view, i
       tab.press(key)
       box = tab.bounding_box(css(":focus"))
       expect not box.overlaps(tab.bounding_box(css(".hall")))
-      expect 0.0 <= box.y and box.y + box.height <= F64(height)
-      expect 0.0 <= box.x and box.x + box.width <= F64(width)
+      expect is_inside(box, BoundingBox { x: 0.0, y: 0.0, width: F64(width), height: F64(height) })
     }
   }
 }

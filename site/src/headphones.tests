@@ -2,7 +2,7 @@ import random
 import test_tabs { BrowserTab, css, open_tab, wait }
 import ./music/instruments { Note }
 import ./music/mix
-import ./player { SilentSpeakers, start_night }
+import ./player { SilentSpeakers, beats_played, start_night }
 import ./rules/mixer { Mixer }
 import ./rules/records { Record }
 import ./speakers { Speakers }
@@ -10,8 +10,6 @@ import ./speakers { Speakers }
 with test_tabs, Speakers = SilentSpeakers {}
 
 const headphones = "Listen in the headphones"
-
-fn beats_played() -> Int { Speakers.play_beat.calls.size }
 
 fn heard_since(beat: Int) -> List<List<Note>> {
   Speakers.play_beat.calls[beat..].map(call => call.args.notes)

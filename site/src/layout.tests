@@ -1,6 +1,7 @@
-import test_tabs { BrowserTab, css, open_tab, role, wait }
+import test_tabs { BoundingBox, BrowserTab, css, open_tab, role, wait }
 import ./player {
-  SilentSpeakers, blend_in, call_it_a_night, cut_to, start_night, time, touch_screen, wait_until,
+  SilentSpeakers, blend_in, call_it_a_night, cut_to, is_inside, start_night, time, touch_screen,
+  wait_until,
 }
 import ./rules/guests { Guest }
 import ./speakers { Speakers }
@@ -30,8 +31,7 @@ fn expect_a_tidy_hall(tab: BrowserTab) {
   (hall, curb) = (tab.bounding_box(css(".hall")), tab.bounding_box(css(".curb")))
   expect not tab.overflows_horizontally(css("html, .curb, .news, .pair, .history"))
   for box in tab.bounding_boxes(css(".stage, .bubble, .cab, .news")) {
-    expect hall.x <= box.x and box.x + box.width <= hall.x + hall.width + 0.5
-    expect hall.y <= box.y and box.y + box.height <= hall.y + hall.height
+    expect is_inside(box, BoundingBox { ..hall, width: hall.width + 0.5 })
   }
 
   for box in tab.bounding_boxes(css(".stage, .bubble")) {
@@ -126,8 +126,7 @@ fn expect_readable_words(tab: BrowserTab) {
   others = tab.bounding_boxes(css(".stage, .bubble, .paused, .curb"))
   lines = tab.bounding_boxes(css(".microphone p"))
   for at, box in lines {
-    expect strip.x <= box.x and box.x + box.width <= strip.x + strip.width
-    expect strip.y <= box.y and box.y + box.height <= strip.y + strip.height
+    expect is_inside(box, strip)
     expect (others + lines[..at]).all(other => not other.overlaps(box))
   }
 }

@@ -1,5 +1,5 @@
 import test_tabs { css, role, wait }
-import ./player { SilentSpeakers, blend_in, finish_blend, start_night }
+import ./player { SilentSpeakers, blend_in, finish_blend, start_night, talker_count }
 import ./speakers { Speakers }
 
 with test_tabs, Speakers = SilentSpeakers {}
@@ -39,7 +39,7 @@ test "the list says who has made up and who has quarreled" {
   finish_blend(tab)
 
   // Mo and Geoff are still talking, so how it goes isn't given away.
-  expect tab.count(css(".guest.talking")) == 2 and tab.texts(css(".standing")).is_empty()
+  expect talker_count(tab) == 2 and tab.texts(css(".standing")).is_empty()
   blend_in(tab, "Sunrise Again", 1200)
   wait(40s)
   expect tab.is_visible(role(:tab, "Who should talk (1 of 7)"))

@@ -1,5 +1,5 @@
 // What the page tests do and look at.
-import test_tabs { BrowserTab, css, open_blank_tab, wait }
+import test_tabs { BoundingBox, BrowserTab, css, open_blank_tab, wait }
 import ./music/instruments { Note }
 import ./speakers { Speakers }
 
@@ -36,6 +36,11 @@ pub fn touch_screen(width: Int, height: Int) -> Screen { Screen { width, height,
 
 pub fn dancers(tab: BrowserTab) -> List<Text> { tab.texts(css(".name-tag")) }
 
+pub fn talker_count(tab: BrowserTab) -> Int { tab.count(css(".guest.talking")) }
+
+// The speakers are sent each beat as it begins.
+pub fn beats_played() -> Int { Speakers.play_beat.calls.size }
+
 pub fn time(tab: BrowserTab) -> Text { tab.texts(css("[role=timer]")).join("") }
 
 pub fn wait_until(tab: BrowserTab, minute: Str) {
@@ -43,6 +48,13 @@ pub fn wait_until(tab: BrowserTab, minute: Str) {
 }
 
 pub fn advice(tab: BrowserTab) -> Text { tab.texts(css(".advice")).join("") }
+
+pub fn is_inside(box: BoundingBox, outer: BoundingBox) -> Bool {
+  outer.x <= box.x
+    and box.x + box.width <= outer.x + outer.width
+    and outer.y <= box.y
+    and box.y + box.height <= outer.y + outer.height
+}
 
 // Cues a record, sets both turntables to one tempo and starts the blend.
 pub fn blend_in(tab: BrowserTab, title: Str, tempo: Int, phrases: Int = 2) {

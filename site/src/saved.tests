@@ -1,7 +1,8 @@
 // These use the browser's own audio, since a page can't reach a test's speakers while it reloads.
 import test_tabs { BrowserTab, css, open_blank_tab, role, wait }
 import ./player {
-  blend_in, call_it_a_night, cut_to, dancers, finish_blend, start_night, time, wait_until,
+  blend_in, call_it_a_night, cut_to, dancers, finish_blend, start_night, talker_count, time,
+  wait_until,
 }
 import ./rules/guests { mood_of }
 
@@ -28,7 +29,7 @@ test "a reload in the middle of a talk starts afresh, and keeps the notes until 
   tab = start_night()
   wait_until(tab, "8:05 pm")
   blend_in(tab, "Neon Telephone", 1180)
-  while tab.count(css(".guest.talking")) == 0 { wait(500ms) }
+  while talker_count(tab) == 0 { wait(500ms) }
   tab.reload()
   expect tab.is_visible("Start the night")
   tab.press("escape")

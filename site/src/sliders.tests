@@ -1,5 +1,7 @@
 import test_tabs { BrowserTab, css, wait }
-import ./player { SilentSpeakers, blend_in, start_night, time, touch_screen, wait_until }
+import ./player {
+  SilentSpeakers, blend_in, start_night, talker_count, time, touch_screen, wait_until,
+}
 import ./speakers { Speakers }
 
 with test_tabs, Speakers = SilentSpeakers {}
@@ -25,7 +27,7 @@ test "a swipe up that begins on a slider scrolls the page, and the blend goes on
   expect speeds(tab) == ["118.0", "118.0"] and tab.value(slider) == "1180"
   wait_until(tab, "8:10 pm")
   wait(1m / 118)
-  expect tab.count(css(".guest.talking")) == 0
+  expect talker_count(tab) == 0
   wait(1m / 118)
   expect tab.count(css("[data-guest=mo].talking, [data-guest=geoff].talking")) == 2
   expect time(tab) == "8:10 pm"

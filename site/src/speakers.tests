@@ -1,11 +1,9 @@
 import test_tabs { BrowserTab, css, wait }
 import ./music/mix
-import ./player { SilentSpeakers, blend_in, dancers, start_night }
+import ./player { SilentSpeakers, beats_played, blend_in, dancers, start_night }
 import ./rules/mixer { Mixer }
 
 with test_tabs, Speakers = SilentSpeakers {}
-
-fn beats_played() -> Int { Speakers.play_beat.calls.size }
 
 // The house record has a piano, and the disco record starts without one.
 fn piano_beats() -> Int {

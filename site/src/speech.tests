@@ -1,16 +1,15 @@
 // All that's said can be read.
 import test_tabs { BrowserTab, css, wait }
-import ./player { SilentSpeakers, blend_in, cut_to, start_night, touch_screen, wait_until }
+import ./player {
+  SilentSpeakers, blend_in, cut_to, is_inside, start_night, touch_screen, wait_until,
+}
 import ./speakers { Speakers }
 
 with test_tabs, Speakers = SilentSpeakers {}
 
 fn expect_whole_bubbles(tab: BrowserTab) {
   room = tab.bounding_box(css(".indoors"))
-  for box in tab.bounding_boxes(css(".bubble, .bubble b")) {
-    expect room.x <= box.x and box.x + box.width <= room.x + room.width
-    expect room.y <= box.y and box.y + box.height <= room.y + room.height
-  }
+  for box in tab.bounding_boxes(css(".bubble, .bubble b")) { expect is_inside(box, room) }
 }
 
 test "on a small tablet, Juno's long speech is inside the hall, with its heading" {

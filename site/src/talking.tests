@@ -1,5 +1,7 @@
 import test_tabs { css, wait }
-import ./player { SilentSpeakers, blend_in, cut_to, dancers, finish_blend, start_night, wait_until }
+import ./player {
+  SilentSpeakers, blend_in, cut_to, dancers, finish_blend, start_night, talker_count, wait_until,
+}
 import ./speakers { Speakers }
 
 with test_tabs, Speakers = SilentSpeakers {}
@@ -16,7 +18,7 @@ test "a ring closes over a phrase, and then the two step aside and talk" {
   wait(500ms)
   expect tab.texts(css(".bubble"))
     == ["Mo, giddy We once got nine girls in a phone booth to this. I was the ceiling."]
-  expect tab.count(css(".courage")) == 0 and tab.count(css(".guest.talking")) == 2
+  expect tab.count(css(".courage")) == 0 and talker_count(tab) == 2
   expect dancers(tab) == ["Tom ’84", "Bev ’78", "Juno ’78", "Lenny ’84"]
   wait(12s)
   expect tab.texts(css(".bubble"))
@@ -31,7 +33,7 @@ test "a blend from a full floor has Mo and Geoff talking 18 beats in, and they l
   blend_in(tab, "Neon Telephone", 1180)
   wait_until(tab, "8:06 pm")
   wait(17 * 1m / 118)
-  expect tab.count(css(".guest.talking")) == 0
+  expect talker_count(tab) == 0
   wait(1m / 118)
   expect tab.count(css("[data-guest=mo].talking, [data-guest=geoff].talking")) == 2
   wait(20s)
@@ -75,7 +77,7 @@ test "three conversations at once are all shown, each at its own window" {
   blend_in(tab, "Pineapple Motel", 1100)
   wait(16s)
   expect tab.texts(css(".bubble b")) == ["Priya, giddy", "Winston, giddy", "Walt, giddy"]
-  expect tab.count(css(".guest.talking")) == 6
+  expect talker_count(tab) == 6
   for (child, x) in [(1, "50"), (2, "24."), (3, "75.")] {
     expect (tab.attribute(css(".bubble:nth-child({child})"), "style") else "").contains("--x: {x}")
   }
