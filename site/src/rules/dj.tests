@@ -1,4 +1,6 @@
-// A DJ for the tests to hire.
+// A DJ for the tests to hire. A `matched` blend picks its own moment and speeds, and a move that
+// ends in `_at` is told them. What begins with `start_` only asks for the move, and plays none of
+// it.
 import ./guests { Guest }
 import ./mixer { Length, slowest, fastest }
 import ./night { Night }
@@ -11,7 +13,7 @@ pub fn run(edit night: Night, beats: Int) {
 
 // Lets the playing record fill the floor, and then starts a blend with the speeds as close as the
 // turntables allow.
-pub fn begin_blend(edit night: Night, record: Record, length: Length) {
+pub fn start_matched_blend(edit night: Night, record: Record, length: Length) {
   run(edit night, 24)
   night.apply(:cue(record))
   night.apply(:set_playing_tempo(night.mixer.playing.tempo.clamp(slowest(record), fastest(record))))
@@ -19,14 +21,18 @@ pub fn begin_blend(edit night: Night, record: Record, length: Length) {
   night.apply(:start_blend(length))
 }
 
-pub fn blend(edit night: Night, record: Record, length: Length) {
-  begin_blend(edit night, record, length)
+pub fn play_matched_blend(edit night: Night, record: Record, length: Length) {
+  start_matched_blend(edit night, record, length)
+  finish_blend(edit night)
+}
+
+pub fn finish_blend(edit night: Night) {
   while night.mixer.blend is not none { night.advance() }
 }
 
 pub fn night_of(set: [(Record, Length)]) -> Night {
   var night = Night()
-  for (record, length) in set { blend(edit night, record, length) }
+  for (record, length) in set { play_matched_blend(edit night, record, length) }
   night
 }
 
@@ -38,19 +44,24 @@ pub fn run_until(edit night: Night, beat: Int) {
   run(edit night, beat - night.beat())
 }
 
-pub fn cut_at(edit night: Night, beat: Int, record: Record) {
+pub fn start_cut_at(edit night: Night, beat: Int, record: Record) {
   run_until(edit night, beat)
   night.apply(:cue(record))
   night.apply(:start_blend(:cut))
 }
 
 // Both turntables are set to `bpm`.
-pub fn blend_at(edit night: Night, beat: Int, record: Record, bpm: Int, length: Length) {
+pub fn start_blend_at(edit night: Night, beat: Int, record: Record, bpm: Int, length: Length) {
   run_until(edit night, beat)
   night.apply(:cue(record))
   night.apply(:set_playing_tempo(bpm * 10))
   night.apply(:set_cued_tempo(bpm * 10))
   night.apply(:start_blend(length))
+}
+
+// The two guests of each conversation so far, and the beat on which it began.
+pub fn who_talked(night: Night) -> List<(Guest, Guest, Int)> {
+  night.talks.map(talk => (talk.first.guest, talk.second.guest, talk.start))
 }
 
 // A conversation that's made up, for a test that needs no night around it.

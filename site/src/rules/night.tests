@@ -1,4 +1,4 @@
-import ./dj { blend, begin_blend, night_of, perfect_set, run }
+import ./dj { night_of, perfect_set, play_matched_blend, run, start_matched_blend }
 import ./guests { Tie }
 import ./mixer { Length, slowest }
 import ./talk { standing }
@@ -36,7 +36,7 @@ test "someone shy needs a longer blend" {
 
 test "a clash starts the phrase over" {
   var night = Night()
-  begin_blend(edit night, :telephone, :two_phrases)
+  start_matched_blend(edit night, :telephone, :two_phrases)
   run(edit night, 4 + 12)
   expect night.shared_beats(:mo, :geoff) == 10
   night.apply(:set_cued_tempo(1026))
@@ -51,7 +51,7 @@ test "a clash starts the phrase over" {
 test "a phrase that ends with the blend comes too late for a talk" {
   // After a clash Mo and Geoff are both up again for just the last 16 beats.
   var night = night_of([(:foxes, :cut)])
-  begin_blend(edit night, :umbrella, :two_phrases)
+  start_matched_blend(edit night, :umbrella, :two_phrases)
   run(edit night, 4 + 4)
   night.apply(:set_cued_tempo(slowest(:umbrella)))
   run(edit night, 3)
@@ -68,14 +68,14 @@ test "sore memories make a quarrel, and there's one more try" {
   expect standing(:parents, night.talks) == :quarreled
 
   var kinder = copy night
-  blend(edit kinder, :umbrella, :cut)
-  blend(edit kinder, :foxes, :two_phrases)
+  play_matched_blend(edit kinder, :umbrella, :cut)
+  play_matched_blend(edit kinder, :foxes, :two_phrases)
   expect standing(:parents, kinder.talks) == :mended
 
-  blend(edit night, :thunder, :three_phrases)
+  play_matched_blend(edit night, :thunder, :three_phrases)
   expect standing(:parents, night.talks) == :broken
-  blend(edit night, :umbrella, :cut)
-  blend(edit night, :foxes, :two_phrases)
+  play_matched_blend(edit night, :umbrella, :cut)
+  play_matched_blend(edit night, :foxes, :two_phrases)
   expect night.talks.count(talk => talk.tie() == :parents) == 2
 }
 
@@ -89,8 +89,8 @@ test "two phrases together get people from different records making small talk" 
 test "two guests who have made small talk don't make it again" {
   // Geoff and Bev chat in the first blend, and have two phrases together in the last one too.
   var night = night_of([(:cherry, :three_phrases), (:umbrella, :cut)])
-  blend(edit night, :mirrorball, :cut)
-  begin_blend(edit night, :cherry, :four_phrases)
+  play_matched_blend(edit night, :mirrorball, :cut)
+  start_matched_blend(edit night, :cherry, :four_phrases)
   run(edit night, 4 + 40)
   expect night.shared_beats(:geoff, :bev) == 40 and night.talks_now().is_empty()
   expect summary(night).count(line => line == "Geoff, Bev: laughter") == 1
@@ -99,7 +99,7 @@ test "two guests who have made small talk don't make it again" {
 test "the hall has room for three conversations, and a fourth has to wait for a window" {
   // The blend starts on beat 56. Mo and Geoff are up already, and the other pairs by beat 62.
   var night = night_of([(:thunder, :cut)])
-  begin_blend(edit night, :houseplant, :four_phrases)
+  start_matched_blend(edit night, :houseplant, :four_phrases)
   run(edit night, 4 + 24)
   expect night.talks_now().map(talk => (talk.first.guest, talk.start, talk.nook))
     == [(Guest.mo, 72, 0), (Guest.bev, 78, 1), (Guest.juno, 79, 2)]

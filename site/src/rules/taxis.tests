@@ -1,4 +1,4 @@
-import ./dj { beat_at, blend_at, cut_at, run, run_until }
+import ./dj { beat_at, finish_blend, run, run_until, start_blend_at, start_cut_at, who_talked }
 import ./evening { evenings }
 import ./guests { Guest, Tie }
 import ./mixer { Length }
@@ -12,15 +12,11 @@ fn leavers(night: Night) -> List<(Guest, Int)> {
   Guest.all.filter_map(guest => (guest, try night.departure(guest))).sorted_by(((_, beat)) => beat)
 }
 
-fn talkers(night: Night) -> List<(Guest, Guest, Int)> {
-  night.talks.map(talk => (talk.first.guest, talk.second.guest, talk.start))
-}
-
 test "a latecomer hears the room from the first beat of their minute, and takes their usual time" {
   var night = first_evening()
   expect Guest.all.filter(guest => night.is_in_hall(guest))
     == [Guest.mo, :geoff, :tom, :bev, :juno, :winston, :ray, :walt]
-  cut_at(edit night, beat_at(8, 5), :cherry)
+  start_cut_at(edit night, beat_at(8, 5), :cherry)
   run_until(edit night, beat_at(8, 20) - 1)
   expect not night.is_in_hall(:kit) and night.stance(:kit) is :idle
   run(edit night, 1)
@@ -48,7 +44,7 @@ test "a taxi waits for as long as its guest's record plays" {
 test "a taxi waits for someone who's only listening, and for a record that's fading out" {
   // The two records are too far apart for anyone to dance.
   var night = first_evening()
-  blend_at(edit night, beat_at(8, 25), :ferry, 100, :two_phrases)
+  start_blend_at(edit night, beat_at(8, 25), :ferry, 100, :two_phrases)
   run_until(edit night, beat_at(8, 34) - 1)
   expect night.stance(:geoff) is :listening(_, _) and leavers(night).is_empty()
   run(edit night, 1)
@@ -57,49 +53,49 @@ test "a taxi waits for someone who's only listening, and for a record that's fad
 
 test "a taxi doesn't wait for a record that's only on its way" {
   var night = first_evening()
-  cut_at(edit night, 0, :cherry)
+  start_cut_at(edit night, 0, :cherry)
   ask = each(beat_at(8, 30) - 1, beat_at(8, 30))
-  cut_at(edit night, ask, :umbrella)
+  start_cut_at(edit night, ask, :umbrella)
   run(edit night, 8)
   expect night.is_in_hall(:geoff) == (ask < beat_at(8, 30))
 }
 
 test "a quarrel holds a taxi until it ends, and its guest never comes back" {
   var night = first_evening()
-  cut_at(edit night, beat_at(8, 15), :thunder)
-  blend_at(edit night, beat_at(8, 22), :ferry, 90, :two_phrases)
-  cut_at(edit night, beat_at(8, 36), :umbrella)
+  start_cut_at(edit night, beat_at(8, 15), :thunder)
+  start_blend_at(edit night, beat_at(8, 22), :ferry, 90, :two_phrases)
+  start_cut_at(edit night, beat_at(8, 36), :umbrella)
   run(edit night, 40)
-  expect talkers(night) == [(Guest.mo, Guest.geoff, beat_at(8, 27))]
+  expect who_talked(night) == [(Guest.mo, Guest.geoff, beat_at(8, 27))]
   expect leavers(night) == [(Guest.geoff, beat_at(8, 35))] and night.stance(:geoff) is :idle
 }
 
 test "small talk sends away both guests' taxis, long before they're due" {
   var night = first_evening()
-  cut_at(edit night, 0, :lighthouse)
-  blend_at(edit night, beat_at(8, 10), :houseplant, 88, :three_phrases)
-  cut_at(edit night, beat_at(8, 30), :sunrise)
+  start_cut_at(edit night, 0, :lighthouse)
+  start_blend_at(edit night, beat_at(8, 10), :houseplant, 88, :three_phrases)
+  start_cut_at(edit night, beat_at(8, 30), :sunrise)
   run_until(edit night, night_beats)
-  expect talkers(night) == [(Guest.tom, Guest.juno, beat_at(8, 19))]
+  expect who_talked(night) == [(Guest.tom, Guest.juno, beat_at(8, 19))]
   expect leavers(night).map(((guest, _)) => guest) == [Guest.geoff, :winston, :bev, :walt]
 }
 
 test "the ticket's set wins the first evening" {
   var night = first_evening()
-  blend_at(edit night, beat_at(8, 2), :telephone, 118, :two_phrases)
-  cut_at(edit night, beat_at(8, 14), :mirrorball)
-  blend_at(edit night, beat_at(8, 20), :cherry, 120, :three_phrases)
-  cut_at(edit night, beat_at(8, 40), :telephone)
-  blend_at(edit night, beat_at(9, 0), :foxes, 112, :two_phrases)
-  cut_at(edit night, beat_at(9, 12), :ferry)
-  blend_at(edit night, beat_at(9, 20), :umbrella, 98, :three_phrases)
-  blend_at(edit night, beat_at(10, 0), :cherry, 112, :two_phrases)
-  cut_at(edit night, beat_at(10, 20), :thunder)
-  blend_at(edit night, beat_at(10, 40), :whistle, 94, :two_phrases)
-  blend_at(edit night, beat_at(11, 0), :pineapple, 100, :two_phrases)
+  start_blend_at(edit night, beat_at(8, 2), :telephone, 118, :two_phrases)
+  start_cut_at(edit night, beat_at(8, 14), :mirrorball)
+  start_blend_at(edit night, beat_at(8, 20), :cherry, 120, :three_phrases)
+  start_cut_at(edit night, beat_at(8, 40), :telephone)
+  start_blend_at(edit night, beat_at(9, 0), :foxes, 112, :two_phrases)
+  start_cut_at(edit night, beat_at(9, 12), :ferry)
+  start_blend_at(edit night, beat_at(9, 20), :umbrella, 98, :three_phrases)
+  start_blend_at(edit night, beat_at(10, 0), :cherry, 112, :two_phrases)
+  start_cut_at(edit night, beat_at(10, 20), :thunder)
+  start_blend_at(edit night, beat_at(10, 40), :whistle, 94, :two_phrases)
+  start_blend_at(edit night, beat_at(11, 0), :pineapple, 100, :two_phrases)
   run_until(edit night, night_beats)
   expect mended_count(night.talks) == 7 and leavers(night).is_empty()
-  (one, other, start) = talkers(night)[night.talks.size - 1]
+  (one, other, start) = who_talked(night)[night.talks.size - 1]
   expect (one, other) == (Guest.walt, Guest.odette) and beat_at(11, 6) <= start < beat_at(11, 7)
 }
 
@@ -125,10 +121,10 @@ test "in every evening all seven pairs can make up, with nobody going early" {
     var night = Night(evening: evening)
     for tie in Tie.all.sorted_by(tie => arrival_of(tie, night)) {
       (first, second, bpm) = remedy(tie)
-      cut_at(edit night, night.beat(), first)
+      start_cut_at(edit night, night.beat(), first)
       start = max(night.beat() + 4, arrival_of(tie, night))
-      blend_at(edit night, start, second, bpm, Length.three_phrases)
-      while night.mixer.blend is not none { night.advance() }
+      start_blend_at(edit night, start, second, bpm, Length.three_phrases)
+      finish_blend(edit night)
     }
 
     run_until(edit night, night_beats)

@@ -1,4 +1,4 @@
-import ../rules/dj { blend_at, chat, cut_at, night_of, run_until }
+import ../rules/dj { chat, night_of, run_until, start_blend_at, start_cut_at }
 import ../rules/evening { evenings }
 import ../rules/leaving
 import ../rules/records { Record }
@@ -74,8 +74,8 @@ fn expect_a_true_evening(night: Night) {
 test "whenever an evening is called, nobody is said to have stayed, gone or been seen who wasn't" {
   var night = Night(evening: :numbered(each(1..=7)))
   expect_a_true_evening(night)
-  cut_at(edit night, 60, :thunder)
-  blend_at(edit night, 88, each(Record.ferry, Record.houseplant), 90, :four_phrases)
+  start_cut_at(edit night, 60, :thunder)
+  start_blend_at(edit night, 88, each(Record.ferry, Record.houseplant), 90, :four_phrases)
   for beat in 100..=960 by 20 {
     run_until(edit night, beat)
     expect_a_true_evening(night)
@@ -94,8 +94,14 @@ fn expect_to_have_stayed(guest: Guest, caption: Str) {
 
 test "in any night, whenever it's called, no caption has a guest leave early unless they did" {
   var night = Night(evening: evenings[each(0..=7)])
-  cut_at(edit night, 0, each(Record.all))
-  blend_at(edit night, 40, each(Record.cherry, Record.foxes, Record.houseplant), 100, :four_phrases)
+  start_cut_at(edit night, 0, each(Record.all))
+  start_blend_at(
+    edit night,
+    40,
+    each(Record.cherry, Record.foxes, Record.houseplant),
+    100,
+    :four_phrases,
+  )
   for beat in 40..=960 by 40 {
     run_until(edit night, beat)
     account = leaving.account(night)

@@ -1,4 +1,4 @@
-import ../rules/dj { beat_at, blend_at, cut_at, run_until }
+import ../rules/dj { beat_at, run_until, start_blend_at, start_cut_at }
 import ../rules/night { night_beats }
 
 fn headlines(night: Night) -> List<Text> {
@@ -33,8 +33,8 @@ test "a taxi comes during a talk that will send it away, but not once that has e
   // Geoff takes six beats to get up, so the talk ends two beats either side of 8:30.
   (minute, does_come) = each((17, false), (18, true))
   var night = Night(evening: :numbered(1))
-  cut_at(edit night, 0, :foxes)
-  blend_at(edit night, beat_at(8, minute - 2), :umbrella, 108, :two_phrases)
+  start_cut_at(edit night, 0, :foxes)
+  start_blend_at(edit night, beat_at(8, minute - 2), :umbrella, 108, :two_phrases)
   run_until(edit night, beat_at(8, 40))
   expect night.talks.map(talk => talk.start + 32) == [beat_at(8, minute + 12) + 2]
   expect headlines(night).has("30 Geoff’s taxi is here") == does_come
