@@ -3,40 +3,37 @@ import ../rules/evening { Evening }
 import ../rules/guests { Guest, Tie }
 import ../rules/night { Night }
 import ../rules/talk { Talk, standing }
+import ./dialogue { Variant, variant_of }
 import ./news { excuse, reason }
 
-pub fn couple_caption(talk: Talk, evening: Evening = :full_house) -> Text {
+pub fn couple_caption(talk: Talk, evening: Evening) -> Text {
   is_laughing = talk.tone() == :laughter
-  if evening != :full_house and talk.tie() == :parents and is_laughing {
-    return "Sent one taxi away and shared the next. It was seen going round the park twice."
-  }
-
-  variant = (Int(talk.first.guest) + Int(talk.second.guest)) % 3
   match talk.bond() {
-    :pair(tie) => reunion(tie, is_laughing)
-    :relatives => relatives(is_laughing, variant)
-    :unrelated => new_friends(is_laughing, variant)
+    :pair(tie) => reunion(tie, is_laughing, evening)
+    :relatives => relatives(is_laughing, variant_of(talk))
+    :unrelated => new_friends(is_laughing, variant_of(talk))
   }
 }
 
-table reunion(tie: Tie, is_laughing: Bool) -> Str {
-  :parents     | true  => "Shared a taxi, purely to save money. It was seen going round the park twice."
-  :parents     | false => "Walked the dog home together. The dog has been relieved of its duties."
-  :friends     | true  => "Left by the fire exit, with the bouquet. Nobody saw her catch it."
-  :friends     | false => "She gave the sweater back at last. They both went home in it."
-  :sisters     | true  => "Went off to see what else Mom kept in the piano."
-  :sisters     | false => "At one in the morning the neighbors heard a duet, with both halves."
-  :pen_pals    | true  => "Left arguing about who lost the castle. They’re rebuilding on Tuesday."
-  :pen_pals    | false => "Missed the last bus on purpose, and said good night in person."
-  :bakers      | true  => "Took the top tier away for further criticism."
-  :bakers      | false => "Went straight to the bakery. The apron still fits."
-  :bandmates   | true  => "Drove off with the sunroof open and a cape streaming out of it."
-  :bandmates   | false => "Sat in the van till dawn, and wrote the second verse."
-  :sweethearts | true  => "Gone to the seaside. They have agreed on a pier, in writing."
-  :sweethearts | false => "Left arm in arm, sixty-six years late. It was the left sock."
+table reunion(tie: Tie, is_laughing: Bool, evening: Evening) -> Str {
+  :parents     | true  | :full_house  => "Shared a taxi, purely to save money. It was seen going round the park twice."
+  :parents     | true  | :numbered(_) => "Sent one taxi away and shared the next. It was seen going round the park twice."
+  :parents     | false | _            => "Walked the dog home together. The dog has been relieved of its duties."
+  :friends     | true  | _            => "Left by the fire exit, with the bouquet. Nobody saw her catch it."
+  :friends     | false | _            => "She gave the sweater back at last. They both went home in it."
+  :sisters     | true  | _            => "Went off to see what else Mom kept in the piano."
+  :sisters     | false | _            => "At one in the morning the neighbors heard a duet, with both halves."
+  :pen_pals    | true  | _            => "Left arguing about who lost the castle. They’re rebuilding on Tuesday."
+  :pen_pals    | false | _            => "Missed the last bus on purpose, and said good night in person."
+  :bakers      | true  | _            => "Took the top tier away for further criticism."
+  :bakers      | false | _            => "Went straight to the bakery. The apron still fits."
+  :bandmates   | true  | _            => "Drove off with the sunroof open and a cape streaming out of it."
+  :bandmates   | false | _            => "Sat in the van till dawn, and wrote the second verse."
+  :sweethearts | true  | _            => "Gone to the seaside. They have agreed on a pier, in writing."
+  :sweethearts | false | _            => "Left arm in arm, sixty-six years late. It was the left sock."
 }
 
-table relatives(is_laughing: Bool, variant: Int) -> Str {
+table relatives(is_laughing: Bool, variant: Variant) -> Str {
   true  | 0 => "Left with the centerpiece. It will be a family heirloom by spring."
   true  | 1 => "Did impressions of the whole family, all the way to the parking lot."
   true  | _ => "Left swapping family stories, and improving every one."
@@ -45,7 +42,8 @@ table relatives(is_laughing: Bool, variant: Int) -> Str {
   false | _ => "Left arm in arm. They’re sitting together at the next family dinner."
 }
 
-table new_friends(is_laughing: Bool, variant: Int) -> Str {
+// Those who laughed take away something from their talk, in `small_talk` in dialogue.stet.
+table new_friends(is_laughing: Bool, variant: Variant) -> Str {
   true  | 0 => "Nobody saw this friendship coming. They took the centerpiece with them."
   true  | 1 => "Went looking for fries, with their pockets full of little quiches."
   true  | _ => "Left still practicing the thing with the elbows."
@@ -58,46 +56,38 @@ table new_friends(is_laughing: Bool, variant: Int) -> Str {
 pub fn guest_caption(guest: Guest, night: Night) -> Text {
   tie = guest.tie()
   if not night.has_come(guest) { return excuse(tie) }
-  if standing(tie, night.talks) == :unspoken {
-    if night.departure(guest) is not none { return reason(tie) }
-    if night.evening != :full_house and stayed_on(guest) is some(words) { return words }
+
+  // A pair who have talked and aren't a couple can only have quarreled.
+  if standing(tie, night.talks) != :unspoken {
+    other = if guest == tie.first { tie.second } else { tie.first }
+    return "Quarreled with {other.called}, and has since thought of the perfect reply."
   }
 
-  single_caption(guest, night.talks)
+  if night.departure(guest) is not none { return reason(tie) }
+  stayed_alone(guest, night.evening, night.talks.any(talk => talk.has(guest)))
 }
 
-// The usual words for these three would have them do without a taxi that may be waiting, or notice
-// someone who may never have come.
-table stayed_on(guest: Guest) -> Str? {
-  :tom  => "Typed a message on the way home, and deleted it."
-  :ray  => "Hummed a bass line all the way home, with nobody to keep time."
-  :walt => "Wound his watch, and thought about a pier."
-  else  => none
-}
-
-fn single_caption(guest: Guest, talks: [Talk]) -> Text {
-  tie = guest.tie()
-  other = if guest == tie.first { tie.second } else { tie.first }
-  if standing(tie, talks) == :unspoken { return alone(guest, talks.any(talk => talk.has(guest))) }
-  "Quarreled with {other.called}, and has since thought of the perfect reply."
-}
-
-table alone(guest: Guest, has_chatted: Bool) -> Str {
-  :mo      | _     => "Took the flowers home, and told the dog to tell him he looked well."
-  :geoff   | _     => "Stacked chairs until he was asked to stop."
-  :priya   | _     => "Went home carrying her shoes, and slept in the sweater."
-  :tom     | _     => "Typed a message, deleted it, and missed his stop."
-  :bev     | _     => "Sang all the way home, leaving gaps for the harmony."
-  :carol   | _     => "Went home and dusted the piano."
-  :juno    | _     => "Logged on at one, just to see who was there."
-  :kit     | false => "Nearly said hello to somebody. Twice."
-  :kit     | true  => "Said hello to somebody, though not to the one who mattered."
-  :winston | _     => "Stayed to the very end, though the ovens go on at four."
-  :dez     | _     => "Drove past the bakery, slowly, with the lights off."
-  :ray     | _     => "Walked home rather than accept a ride in that van."
-  :lenny   | _     => "Drove home with seven empty seats."
-  :walt    | _     => "Thought that one of the ladies looked familiar."
-  :odette  | _     => "Waited by the door a little longer than she needed to."
+// In a numbered evening, nobody does without a taxi that may be waiting, or notices someone who may
+// never have come.
+table stayed_alone(guest: Guest, evening: Evening, has_chatted: Bool) -> Str {
+  :mo      | _            | _     => "Took the flowers home, and told the dog to tell him he looked well."
+  :geoff   | _            | _     => "Stacked chairs until he was asked to stop."
+  :priya   | _            | _     => "Went home carrying her shoes, and slept in the sweater."
+  :tom     | :full_house  | _     => "Typed a message, deleted it, and missed his stop."
+  :tom     | :numbered(_) | _     => "Typed a message on the way home, and deleted it."
+  :bev     | _            | _     => "Sang all the way home, leaving gaps for the harmony."
+  :carol   | _            | _     => "Went home and dusted the piano."
+  :juno    | _            | _     => "Logged on at one, just to see who was there."
+  :kit     | _            | false => "Nearly said hello to somebody. Twice."
+  :kit     | _            | true  => "Said hello to somebody, though not to the one who mattered."
+  :winston | _            | _     => "Stayed to the very end, though the ovens go on at four."
+  :dez     | _            | _     => "Drove past the bakery, slowly, with the lights off."
+  :ray     | :full_house  | _     => "Walked home rather than accept a ride in that van."
+  :ray     | :numbered(_) | _     => "Hummed a bass line all the way home, with nobody to keep time."
+  :lenny   | _            | _     => "Drove home with seven empty seats."
+  :walt    | :full_house  | _     => "Thought that one of the ladies looked familiar."
+  :walt    | :numbered(_) | _     => "Wound his watch, and thought about a pier."
+  :odette  | _            | _     => "Waited by the door a little longer than she needed to."
 }
 
 // What the newlyweds write to the DJ, by how many pairs made up, who left together, and how many

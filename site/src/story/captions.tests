@@ -1,21 +1,25 @@
-import ../rules/dj { chat, night_of, run_until, start_blend_at, start_cut_at }
+import ../rules/dj { chat, night_of, run_until, start_blend_at, start_cut_at, start_matched_blend }
 import ../rules/evening { evenings }
 import ../rules/leaving
 import ../rules/records { Record }
 import ../rules/talk { mended_count }
 
 test "a couple's caption follows how they talked, and whether they had old business" {
-  expect couple_caption(chat(:mo, :telephone, :geoff, :umbrella, 0)).starts_with("Shared a taxi")
-  expect couple_caption(chat(:mo, :foxes, :geoff, :umbrella, 0)).starts_with("Walked the dog")
-  expect couple_caption(chat(:mo, :telephone, :tom, :lighthouse, 0)).starts_with("Nobody saw this")
-  expect couple_caption(chat(:mo, :foxes, :tom, :lighthouse, 0)).starts_with("Shared a ride")
+  for (talk, opening) in [
+    (chat(:mo, :telephone, :geoff, :umbrella, 0), "Shared a taxi"),
+    (chat(:mo, :foxes, :geoff, :umbrella, 0), "Walked the dog"),
+    (chat(:mo, :telephone, :tom, :lighthouse, 0), "Nobody saw this"),
+    (chat(:mo, :foxes, :tom, :lighthouse, 0), "Shared a ride"),
+  ] {
+    expect couple_caption(talk, :full_house).starts_with(opening)
+  }
 }
 
 test "each of a pair who quarreled is said to have quarreled with the other" {
-  talks = [chat(:mo, :thunder, :geoff, :thunder, 0)]
-  expect single_caption(:mo, talks).starts_with("Quarreled with Geoff,")
-  expect single_caption(:geoff, talks).starts_with("Quarreled with Mo,")
-  expect single_caption(:tom, talks) == "Typed a message, deleted it, and missed his stop."
+  night = night_of([(:thunder, :cut), (:ferry, :two_phrases)])
+  expect guest_caption(:mo, night).starts_with("Quarreled with Geoff,")
+  expect guest_caption(:geoff, night).starts_with("Quarreled with Mo,")
+  expect guest_caption(:tom, night) == "Typed a message, deleted it, and missed his stop."
 }
 
 test "the newlyweds say that nobody made up, or that everyone did, only if it's so" {
@@ -25,7 +29,8 @@ test "the newlyweds say that nobody made up, or that everyone did, only if it's 
 }
 
 // Most captions tell of what came after the party. These are the ones that say what happened at it.
-fn expect_a_true_account(talks: [Talk]) {
+fn expect_a_true_account(night: Night) {
+  talks = night.talks
   couples = leaving.couples(talks)
   note = thanks(mended_count(talks), couples, 0)
   if note.contains("exactly as they came") { expect couples.is_empty() }
@@ -34,7 +39,7 @@ fn expect_a_true_account(talks: [Talk]) {
   }
 
   for guest in leaving.singles(couples) {
-    caption = single_caption(guest, talks)
+    caption = guest_caption(guest, night)
     theirs = talks.filter(talk => talk.has(guest))
     if caption.contains("Nearly said hello") { expect theirs.is_empty() }
     if caption.contains("Said hello") { expect not theirs.is_empty() }
@@ -47,8 +52,13 @@ fn expect_a_true_account(talks: [Talk]) {
 }
 
 test "after any long blend, and whenever the night is called, the account says only what happened" {
-  talks = night_of([(each(Record.all), :cut), (each(Record.all), :four_phrases)]).talks
-  for count in 0..=talks.size { expect_a_true_account(talks[..count]) }
+  var night = night_of([(each(Record.all), :cut)])
+  start_matched_blend(edit night, each(Record.all), :four_phrases)
+  expect_a_true_account(night)
+  while night.mixer.blend is not none {
+    night.advance()
+    expect_a_true_account(night)
+  }
 }
 
 fn expect_a_true_evening(night: Night) {
@@ -110,7 +120,7 @@ test "in any night, whenever it's called, no caption has a guest leave early unl
     }
 
     for couple in account.couples {
-      expect_to_have_stayed(couple.first.guest, couple_caption(couple, evening: night.evening))
+      expect_to_have_stayed(couple.first.guest, couple_caption(couple, night.evening))
     }
   }
 }

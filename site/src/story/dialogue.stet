@@ -8,12 +8,18 @@ pub data Line { guest: Guest, mood: Mood, words: Text }
 
 const line_count = 4
 
+// Small talk has three versions in each tone.
+pub type Variant = Int where 0 <= it < 3
+
+// The same two guests always get the same version. Their caption is chosen by it too, since that
+// may take its centerpiece, quiches or elbows from what they said.
+pub fn variant_of(talk: Talk) -> Variant { (Int(talk.first.guest) + Int(talk.second.guest)) % 3 }
+
 pub fn lines_of(talk: Talk) -> [Line; line_count] {
-  variant = (Int(talk.first.guest) + Int(talk.second.guest)) % 3
   (opening, reply) = match talk.bond() {
     :pair(tie) => old_business(tie, talk.tone())
-    :relatives => family_talk(talk.tone(), variant)
-    :unrelated => small_talk(talk.tone(), variant)
+    :relatives => family_talk(talk.tone(), variant_of(talk))
+    :unrelated => small_talk(talk.tone(), variant_of(talk))
   }
 
   [recall(talk.first), recall(talk.second), say(talk.first, opening), say(talk.second, reply)]
@@ -59,7 +65,7 @@ table old_business(tie: Tie, tone: Tone) -> (Str, Str) {
 }
 
 // These have to suit any two of a family, whatever their ages, and in-laws too.
-table family_talk(tone: Tone, variant: Int) -> (Str, Str) {
+table family_talk(tone: Tone, variant: Variant) -> (Str, Str) {
   :laughter       | 0 => ("Nobody in this family has ever been able to dance.", "And it has never stopped a single one of us.")
   :laughter       | 1 => ("You did that same move at the last family wedding.", "And I’ll be doing it at the next.")
   :laughter       | _ => ("I’m telling that one at every family dinner.", "Do. I’ve been saving up stories about you.")
@@ -71,7 +77,7 @@ table family_talk(tone: Tone, variant: Int) -> (Str, Str) {
   :quarrel        | _ => ("Wait till the rest of the family hears about this.", "Go ahead. They’ve always liked me better.")
 }
 
-table small_talk(tone: Tone, variant: Int) -> (Str, Str) {
+table small_talk(tone: Tone, variant: Variant) -> (Str, Str) {
   :laughter       | 0 => ("Where have they been hiding you all night?", "Behind the centerpiece. Come and see it.")
   :laughter       | 1 => ("You’re the best thing at this wedding.", "You haven’t tried the little quiches.")
   :laughter       | _ => ("Show me that thing you did with your elbows.", "It can’t be taught. But I’ll try.")

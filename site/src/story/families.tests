@@ -34,7 +34,7 @@ fn all_small_talk() -> List<Talk> {
 // What's said after the two memories, and the caption if they can leave together.
 fn words_of(talk: Talk) -> List<Text> {
   lines = lines_of(talk)[2..].map(line => line.words)
-  if talk.is_warm() { lines + [couple_caption(talk)] } else { lines }
+  if talk.is_warm() { lines + [couple_caption(talk, :full_house)] } else { lines }
 }
 
 test "no line or caption of small talk serves both relatives and others, or two tones" {
@@ -53,6 +53,16 @@ test "only relatives are called family, and only others are called friends" {
     note: List<Text> = if talk.is_warm() { [thanks(0, [talk], 0)] } else { [] }
     wrong_word = if is_in_one_family(talk) { "friend" } else { "family" }
     for words in words_of(talk) + note { expect not words.contains(wrong_word) }
+  }
+}
+
+test "new friends leave with the centerpiece, the quiches or the elbows only if they talked of them" {
+  props = ["centerpiece", "quiches", "elbows"]
+  for talk in all_small_talk().filter(talk => talk.tone() == :laughter) {
+    if is_in_one_family(talk) { continue }
+    said = lines_of(talk)[2..].map(line => line.words).join(" ")
+    taken = props.filter(prop => couple_caption(talk, :full_house).contains(prop))
+    expect taken.size == 1 and taken == props.filter(prop => said.contains(prop))
   }
 }
 

@@ -75,7 +75,7 @@ view Couple(talk: Talk) {
     </svg>
     <figcaption>
       <h3>"{first.guest.called} & {second.guest.called}"</h3>
-      <p>{captions.couple_caption(talk, evening: game.night.evening)}</p>
+      <p>{captions.couple_caption(talk, game.night.evening)}</p>
       <small>"Talked at {time_at(talk.start)}, {records_of(talk)}"</small>
     </figcaption>
   </figure>
