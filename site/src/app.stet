@@ -3,6 +3,8 @@ import widgets/shortcuts
 import widgets/tooltips
 import ./game
 import ./keys
+import ./learning
+import ./questions
 import ./rules/night { Night }
 import ./saved
 import ./speakers { Speakers, WebAudio }
@@ -24,13 +26,13 @@ claim never uses Speakers.play_beat except [game.sound_beat]
 // Only the night's own clock moves the guests or finds a memory, so the headphones never do.
 claim never uses Night.advance except [game.keep_time]
 claim never uses Notebook.watch except [game.keep_time]
-claim never uses Notebook.learn except [game.keep_time, game.follow_other_tabs]
+claim never uses Notebook.learn except [game.keep_time, learning.follow_other_tabs]
 claim never uses saved.keep except [game.keep_time]
 
 // A memory stays found until the player says yes to forgetting it, in this tab or in another.
 claim before saved.erase() { dialog.confirm returned true }
 claim never uses Storage.set except [saved.keep, saved.erase]
-claim never uses Notebook.forget except [game.offer_to_forget, game.follow_other_tabs]
+claim never uses Notebook.forget except [questions.offer_to_forget, learning.follow_other_tabs]
 
 view Page() {
   var listener = shortcuts.Listener()

@@ -1,17 +1,13 @@
-// The page's state, the clock that moves the night along, and what keeps the notes in step with
-// those that are saved.
+// The page's state, and the clock that moves the night along.
 import router
-import storage
-import widgets/dialog
+import ./learning
 import ./music/instruments { Note }
 import ./music/mix
 import ./rules/evening { Evening, evening_named }
 import ./rules/guests { Guest }
 import ./rules/mixer { Length, Move }
 import ./rules/night { Night }
-import ./saved
 import ./speakers { Speakers }
-import ./story/notebook { Notebook }
 import ./story/patter { explain }
 
 pub type Phase = arriving | playing | paused | over
@@ -19,7 +15,6 @@ pub type Phase = arriving | playing | paused | over
 pub var phase = Phase.arriving
 pub var shows_help = true
 pub var night = Night(evening: evening_named(router.query("evening") else ""))
-pub var notebook = Notebook(known: saved.memories())
 
 // How long the next blend is to be.
 pub var length = Length.two_phrases
@@ -87,7 +82,7 @@ pub fn start_over(evening: Evening) {
     router.replace("/")
   }
 
-  @notebook.turn_page()
+  learning.turn_page()
   @named = []
   @setback = none
   @length = :two_phrases
@@ -165,7 +160,7 @@ task keep_time {
     due = beat_after(due, @beat_length)
     await sleep(due - Clock.monotonic())
     @night.advance()
-    for memory in @notebook.watch(@night) { saved.keep(memory) }
+    learning.watch(@night)
   }
 
   end_night()
@@ -206,54 +201,4 @@ task pause_when_hidden {
     await Window.wait_for(["visibilitychange"])
     if not Window.is_visible() { pause() }
   }
-}
-
-// The latest erasure of the saved notes that this tab knows of.
-var last_erasure = saved.last_erasure()
-
-live other_tabs = storage.watch(saved.prefix, on.outside_change: follow_other_tabs())
-
-fn follow_other_tabs() {
-  erasure = saved.last_erasure()
-  if erasure is not none and erasure != @last_erasure {
-    @last_erasure = erasure
-    @notebook.forget()
-  }
-
-  @notebook.learn(saved.memories())
-}
-
-pub action offer_to_forget() {
-  skip if running
-
-  is_sure = await dialog.confirm(
-    "Forget what you’ve learned?",
-    detail: "Your notes on every record are erased, and a new night begins.",
-    accept: "Forget it all",
-    decline: "Keep my notes",
-    is_destructive: true,
-  )
-  if not is_sure { return }
-  saved.erase()
-  @last_erasure = saved.last_erasure()
-  @notebook.forget()
-  close_help()
-  start_over(@night.evening)
-}
-
-pub action offer_to_start(evening: Evening) {
-  skip if running
-
-  if @phase != :arriving {
-    is_sure = await dialog.confirm(
-      "Start {evening.title()}?",
-      detail: "The night that’s under way ends here. You keep your notes.",
-      accept: "Start it",
-      decline: "Keep this night",
-    )
-    if not is_sure { return }
-  }
-
-  close_help()
-  start_over(evening)
 }

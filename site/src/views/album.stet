@@ -8,7 +8,7 @@ import ../story/captions
 import ./colors { color_of }
 import ./figure { Figure }
 import ./looks { look_of }
-import ./top_bar { time_at }
+import ./time_of_night { time_at }
 
 pub view Album() {
   (evening, talks) = (game.night.evening, game.night.talks)

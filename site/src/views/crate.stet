@@ -1,4 +1,5 @@
 import ../game
+import ../learning
 import ../rules/guests { Guest, mood_of }
 import ../rules/records { Record }
 import ./colors { color_of }
@@ -42,7 +43,7 @@ view Faces(record: Record) {
   <span class="faces">
     for guest in Guest.all {
       mood = mood_of(guest, record) else continue
-      if game.notebook.knows(guest, record) {
+      if learning.notebook.knows(guest, record) {
         <span class="face" data-tip="{guest.called}: {mood.name}" style.--mood={mood_color(mood)}>
           <Portrait guest={guest} mood={mood}/>
         </span>

@@ -3,7 +3,7 @@ import ../game
 import ../rules/guests { Guest }
 import ../rules/taxis { taxi_of }
 import ../story/news { notices }
-import ./top_bar { time_at }
+import ./time_of_night { time_at }
 
 const notice_beats = 24
 

@@ -1,6 +1,7 @@
 // The pairs who should talk, and what the DJ has learned about each of them.
 import icons { Icon }
 import ../game
+import ../learning
 import ../rules/guests { Guest, Tie, mood_of }
 import ../rules/records { Record }
 import ../rules/talk { Standing }
@@ -10,7 +11,7 @@ import ./figure { Portrait }
 import ./microphone { CallButton }
 import ./moods { mood_color }
 import ./sleeve { Sleeve }
-import ./top_bar { time_at }
+import ./time_of_night { time_at }
 
 table standing_label(state: Standing) -> Str? {
   :unspoken  => none
@@ -60,7 +61,7 @@ view History(guest: Guest) {
     <div class="memories">
       for record in Record.all {
         mood = mood_of(guest, record) else continue
-        if game.notebook.knows(guest, record) {
+        if learning.notebook.knows(guest, record) {
           meaning = "{record.title} makes {guest.called} {mood.name}"
           <span
             class="memory"

@@ -1,10 +1,11 @@
 // The pile of requests.
 import ../game
+import ../learning
 import ../story/requests { Request, waiting }
 import ./figure { Portrait }
 
 pub view Napkins() {
-  live pile = waiting(game.night, game.notebook)
+  live pile = waiting(game.night, learning.notebook)
 
   <section class="requests" aria-label="Requests">
     <h2>"Requests " <small>{@pile.size}</small></h2>

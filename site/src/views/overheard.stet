@@ -3,7 +3,7 @@ import ../game
 import ../rules/talk { Tone }
 import ../story/dialogue { lines_by }
 import ./moods { mood_color }
-import ./top_bar { time_at }
+import ./time_of_night { time_at }
 
 table tone_label(tone: Tone) -> Str {
   :laughter       => "a good laugh"

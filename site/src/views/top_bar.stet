@@ -1,35 +1,10 @@
 import icons { Icon }
-import widgets/dialog
 import ../game
+import ../questions
 import ../rules/guests { Tie }
-import ../rules/records { bar_beats }
 import ../rules/talk { mended_count }
 import ../speakers
-
-// The night begins at eight, and a bar takes a minute.
-pub fn time_at(beat: Int) -> Text {
-  minutes = beat / bar_beats
-  if minutes >= 4 * 60 { return "Midnight" }
-  "{8 + minutes / 60}:{(minutes % 60).zero_pad(2)} pm"
-}
-
-expect [0, 7, 240, 959, 960].map(time_at)
-  == ["8:00 pm", "8:01 pm", "9:00 pm", "11:59 pm", "Midnight"]
-
-// The night waits while the question is open.
-action offer_to_end() {
-  skip if running
-
-  was_playing = game.phase == :playing
-  game.pause()
-  is_sure = await dialog.confirm(
-    "Call it a night?",
-    detail: "The lights come up, and everyone goes home.",
-    accept: "Lights up",
-    decline: "Keep playing",
-  )
-  if is_sure { game.end_night() } else if was_playing { game.play() }
-}
+import ./time_of_night { time_at }
 
 pub view TopBar() {
   live is_playing = game.phase == :playing
@@ -63,7 +38,7 @@ pub view TopBar() {
       <Icon name={if @is_playing { icons.pause } else { icons.play }}/>
       if @is_playing { "Pause" } else { "Play" }
     </button>
-    <button class="small" class.primary={@is_all_mended} on.click={offer_to_end()}>
+    <button class="small" class.primary={@is_all_mended} on.click={questions.offer_to_end()}>
       "Call it a night"
     </button>
   </header>

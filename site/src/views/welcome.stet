@@ -3,6 +3,8 @@ import widgets/dialog
 import widgets/shortcuts
 import ../game
 import ../keys
+import ../learning
+import ../questions
 import ../rules/evening { evenings }
 import ../rules/guests { Guest, Mood }
 import ./figure { Portrait }
@@ -19,7 +21,7 @@ pub view Welcome() {
       game.close_help()
       game.play()
     } else {
-      game.offer_to_start(evenings[@choice])
+      questions.offer_to_start(evenings[@choice])
     }
   }
 
@@ -53,7 +55,7 @@ pub view Welcome() {
         }
       </select>
       if @is_under_way {
-        <button on.click={game.offer_to_start(evenings[@choice])}>"Start a new night"</button>
+        <button on.click={questions.offer_to_start(evenings[@choice])}>"Start a new night"</button>
       }
       <button class="primary" autofocus on.click={go_to_floor()}>
         if @is_under_way { "Back to the floor" } else { "Start the night" }
@@ -72,8 +74,10 @@ pub view Welcome() {
       <summary>"Keys"</summary>
       <shortcuts.Sheet commands={keys.commands}/>
     </details>
-    if not game.notebook.is_blank() {
-      <button class="small" on.click={game.offer_to_forget()}>"Forget what I’ve learned"</button>
+    if not learning.notebook.is_blank() {
+      <button class="small" on.click={questions.offer_to_forget()}>
+        "Forget what I’ve learned"
+      </button>
     }
   </dialog.Dialog>
 }
