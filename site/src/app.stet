@@ -1,9 +1,12 @@
 import widgets/dialog
 import widgets/shortcuts
 import widgets/tooltips
+import ./clock
 import ./game
 import ./keys
 import ./learning
+import ./playback
+import ./preview  // Nothing calls it, but its task starts with the page.
 import ./questions
 import ./rules/night { Night }
 import ./saved
@@ -21,13 +24,13 @@ import ./views/welcome { Welcome }
 with Speakers = WebAudio {}
 
 // Every note goes through the one function that sends none while the page is muted.
-claim never uses Speakers.play_beat except [game.sound_beat]
+claim never uses Speakers.play_beat except [playback.sound_beat]
 
 // Only the night's own clock moves the guests or finds a memory, so the headphones never do.
-claim never uses Night.advance except [game.keep_time]
-claim never uses Notebook.watch except [game.keep_time]
-claim never uses Notebook.learn except [game.keep_time, learning.follow_other_tabs]
-claim never uses saved.keep except [game.keep_time]
+claim never uses Night.advance except [clock.keep_time]
+claim never uses Notebook.watch except [clock.keep_time]
+claim never uses Notebook.learn except [clock.keep_time, learning.follow_other_tabs]
+claim never uses saved.keep except [clock.keep_time]
 
 // A memory stays found until the player says yes to forgetting it, in this tab or in another.
 claim before saved.erase() { dialog.confirm returned true }

@@ -1,14 +1,12 @@
-// The page's state, and the clock that moves the night along.
+// The night that's being played, and what the player's controls do to it.
 import router
 import ./learning
-import ./music/instruments { Note }
-import ./music/mix
+import ./microphone
 import ./rules/evening { Evening, evening_named }
 import ./rules/guests { Guest }
 import ./rules/mixer { Length, Move }
 import ./rules/night { Night }
 import ./speakers { Speakers }
-import ./story/patter { explain }
 
 pub type Phase = arriving | playing | paused | over
 
@@ -19,24 +17,14 @@ pub var night = Night(evening: evening_named(router.query("evening") else ""))
 // How long the next blend is to be.
 pub var length = Length.two_phrases
 
-// Whom the DJ has just named, and why a call has just been refused. Each shows for a few seconds.
-pub var named: List<Guest> = []
-pub var setback: Text? = none
-
-const words_time = 5s
-
-// These change what the player hears, and not what the guests do.
-pub var is_muted = false
+// This changes what the player hears, and not what the guests do.
 pub var wears_headphones = false
 
 // The headphones are only for a record that's waiting on the second turntable.
 tested claim not @wears_headphones or @can_blend
 
 // While the night stands still, the headphones have the cued record to themselves.
-live is_previewing = @wears_headphones and @phase != :playing
-
-// A tempo is in tenths of a beat a minute.
-pub live beat_length = 10m / @night.mixer.playing.tempo
+pub live is_previewing = @wears_headphones and @phase != :playing
 
 pub fn play() {
   if @phase == :over { return }
@@ -83,19 +71,11 @@ pub fn start_over(evening: Evening) {
   }
 
   learning.turn_page()
-  @named = []
-  @setback = none
+  microphone.clear()
   @length = :two_phrases
   @wears_headphones = false
   @phase = :arriving
   play()
-}
-
-pub fn toggle_mute() {
-  claim if not old @is_muted { Speakers.hush called }
-
-  @is_muted = not @is_muted
-  if @is_muted { Speakers.hush() }
 }
 
 pub fn toggle_headphones() {
@@ -103,6 +83,9 @@ pub fn toggle_headphones() {
   @wears_headphones = @can_blend and not @wears_headphones
   if @is_previewing { Speakers.switch_on() }
 }
+
+// A claim in app.stet keeps this for the night's clock.
+pub fn advance_night() { @night.advance() }
 
 // The DJ can still get ready while the night is paused.
 pub fn make(move: Move) { @night.apply(move) }
@@ -112,27 +95,10 @@ pub fn call(guest: Guest) {
   claim never uses Speakers
 
   if @night.call(guest) is some(refusal) {
-    show_setback(explain(refusal, guest))
+    microphone.show_refusal(refusal, guest)
   } else {
-    @setback = none
-    announce(guest)
+    microphone.announce(guest)
   }
-}
-
-action announce(guest: Guest) {
-  restart if running
-
-  if not @named.has(guest) { @named.push(guest) }
-  await sleep(words_time)
-  @named = []
-}
-
-action show_setback(words: Text) {
-  restart if running
-
-  @setback = words
-  await sleep(words_time)
-  @setback = none
 }
 
 pub fn choose_length(choice: Length) {
@@ -147,58 +113,4 @@ pub fn start_blend() {
   play()
   make(:start_blend(@length))
   @wears_headphones = false
-}
-
-task keep_time {
-  run while @phase == :playing
-
-  var due = Clock.monotonic()
-  while not @night.is_over() {
-    decks = @night.mixer
-    notes = if @wears_headphones { mix.headphone_notes(decks) } else { mix.room_notes(decks) }
-    sound_beat(notes, decks.playing.tempo, decks.played)
-    due = beat_after(due, @beat_length)
-    await sleep(due - Clock.monotonic())
-    @night.advance()
-    learning.watch(@night)
-  }
-
-  end_night()
-}
-
-task preview_cued_record {
-  run while @is_previewing and not @is_muted
-  restart on @night.mixer.cued?.record
-
-  // The record that was cued before this one may be in the middle of a beat.
-  Speakers.hush()
-  var due = Clock.monotonic(), played = 0
-  while @night.mixer.cued is some(deck) {
-    sound_beat(mix.preview_notes(deck, played), deck.tempo, played)
-    due = beat_after(due, 10m / deck.tempo)
-    await sleep(due - Clock.monotonic())
-    played += 1
-  }
-}
-
-// Each beat is timed from when the last was due, so that small delays don't add up. After a long
-// one the music carries on from where it was, and doesn't rush to catch up.
-fn beat_after(due: MonotonicTime, length: Duration) -> MonotonicTime {
-  max(due, Clock.monotonic() - 100ms) + length
-}
-
-// `played` is how many beats of the record have gone by. At its top, it cuts off what came before.
-fn sound_beat(notes: [Note], tempo: Int, played: Int) {
-  claim Speakers.play_beat.calls.size == if old @is_muted { 0 } else { 1 }
-
-  if not @is_muted {
-    Speakers.play_beat(notes, mix.beat_seconds(tempo), played == 0)
-  }
-}
-
-task pause_when_hidden {
-  loop {
-    await Window.wait_for(["visibilitychange"])
-    if not Window.is_visible() { pause() }
-  }
 }

@@ -1,6 +1,7 @@
 // The keyboard shortcuts.
 import widgets/shortcuts { Command }
 import ./game
+import ./playback
 import ./rules/mixer { Length }
 
 pub type Shortcut = pause | slower | faster | longer | blend | headphones | mute | help
@@ -27,7 +28,7 @@ pub fn run(shortcut: Shortcut) {
     :blend => game.start_blend()
     :headphones => game.toggle_headphones()
     :pause => game.toggle_pause()
-    :mute => game.toggle_mute()
+    :mute => playback.toggle_mute()
     :help => game.open_help()
   }
 }

@@ -5,7 +5,13 @@ import ../rules/terms { can_be_heard }
 import ./instruments { Note }
 import ./score { Part, hits_between }
 
-pub fn beat_seconds(tempo: Int) -> F64 { 600.0 / F64(tempo) }
+// A tempo is in tenths of a beat a minute, so it's the number of beats in this time.
+const tempo_span = 10m
+
+pub fn beat_length(tempo: Int) -> Duration { tempo_span / tempo }
+
+// The synthesizer's notes are timed more finely than a Duration, which has whole microseconds.
+pub fn beat_seconds(tempo: Int) -> F64 { tempo_span.float_seconds() / F64(tempo) }
 
 // A stretch of one record, in thousandths of a beat, and how it's mixed.
 data Channel {

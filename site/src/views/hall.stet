@@ -1,5 +1,6 @@
 // The hall, with everyone in it.
 import ../game
+import ../music/mix { beat_length }
 import ../rules/guests { Guest, Mood, Tie, mood_of }
 import ../rules/night { night_beats }
 import ../rules/records { Record, phrase_beats }
@@ -25,7 +26,7 @@ pub view Hall() {
           role="img"
           aria-label={describe_floor(game.night.dancers())}
           class.odd={@beat % 2 == 1}
-          style.--beat="{game.beat_length.ms()}ms"
+          style.--beat="{beat_length(game.night.mixer.playing.tempo).ms()}ms"
         >
           <room.Walls darkness={darkness_at(@beat)}/>
           <room.DanceFloor

@@ -8,7 +8,7 @@ p { margin: 0; }
 
 .said { display: flex; flex-wrap: wrap; align-items: center; gap: 0 0.75rem; min-width: 0; }
 .dedication { padding: 0.1em 0.6em; border-radius: 0.8em; background: var(--gold); color: var(--ink); font-weight: 600; }
-.setback { color: var(--dim); }
+.refusal { color: var(--dim); }
 
 /* A phone has room for two lines. A third takes its room from the picture, as the curb's news does. */
 @media (width < 35rem) {

@@ -1,6 +1,7 @@
 // The DJ's microphone, under the picture of the hall, and the buttons that call a guest on it.
 import icons { Icon }
 import ../game
+import ../microphone
 import ../rules/guests { Guest }
 import ../story/patter { dedication }
 
@@ -13,11 +14,11 @@ pub view Microphone() {
       if @left == 0 { "No calls left" } else { "{@left.with_noun("call", "calls")} left" }
     </p>
     <div class="said" role="log" aria-label="Your microphone">
-      if not game.named.is_empty() {
-        words = dedication(game.named)
+      if not microphone.named.is_empty() {
+        words = dedication(microphone.named)
         <p class="dedication" key={words}>{words}</p>
       }
-      if game.setback is some(words) { <p class="setback" key={words}>{words}</p> }
+      if microphone.refusal_words is some(words) { <p class="refusal" key={words}>{words}</p> }
     </div>
   </div>
 }

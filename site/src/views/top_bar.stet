@@ -1,5 +1,6 @@
 import icons { Icon }
 import ../game
+import ../playback
 import ../questions
 import ../rules/guests { Tie }
 import ../rules/talk { mended_count }
@@ -24,10 +25,10 @@ pub view TopBar() {
       <button
         class="small icon"
         aria-label="Mute"
-        aria-pressed={game.is_muted}
-        on.click={game.toggle_mute()}
+        aria-pressed={playback.is_muted}
+        on.click={playback.toggle_mute()}
       >
-        <Icon name={if game.is_muted { icons.volume_x } else { icons.volume_2 }}/>
+        <Icon name={if playback.is_muted { icons.volume_x } else { icons.volume_2 }}/>
       </button>
     }
     <button class="small icon" aria-label="Show the instructions" on.click={game.open_help()}>
