@@ -1,4 +1,5 @@
-// The whole night, a beat at a time. The rules of the game are the claims on `Night`.
+// The whole night, a beat at a time. The rules of the game are the claims on `Night`, which begin
+// with the three in SPEC.md, and those on `Night.advance` and `Night.call`.
 import ./call { Call, Refusal, calls_a_night }
 import ./evening { Evening }
 import ./guests { Guest, Tie }
@@ -9,9 +10,9 @@ import ./stance { Stance, respond }
 import ./talk { Speaker, Talk, has_got_on, nook_count }
 import ./terms {
   beats_blended, can_be_heard, has_a_try_left, has_dismissed_taxi, has_free_window, has_walked_in,
-  have_spoken, hears_a_memory, is_between, is_cutting, is_in_history, is_quarrel, is_small_talk,
-  is_taxi_time, is_under_way, responds_to, share_a_guest, shared_floor, stirs, takes_part,
-  hears_a_clash, takes_usual_time, was_called,
+  have_spoken, hears_a_clash, hears_a_memory, is_between, is_cutting, is_in_conversation,
+  is_in_history, is_quarrel, is_small_talk, is_taxi_time, is_under_way, responds_to, share_a_guest,
+  shared_floor, stirs, takes_part, takes_usual_time, was_called,
 }
 
 // The night runs from eight until midnight, and each bar of music is a minute of it.
@@ -35,7 +36,9 @@ pub type Night {
 }
   claim @stances.size == Guest.all.size and @departures.size == Guest.all.size
 
-  // Guests respond only to tunes that are audible and that figure in their own histories.
+  // --- SPEC.md's three rules ---
+
+  // 1. Guests respond only to tunes that are audible and that figure in their own histories.
   claim every guest: Guest {
     every record: Record {
       if responds_to(record, @stances[Int(guest)]) {
@@ -44,6 +47,23 @@ pub type Night {
     }
   }
 
+  // 2. Two people talk only after sharing the floor for a full phrase of music.
+  claim every talk in @talks {
+    talk.first.guest != talk.second.guest
+      and shared_floor(@floors, talk.first.guest, talk.second.guest, 16, talk.start)
+  }
+
+  // 3. Each guest is in one conversation at most: one has ended before their next begins.
+  claim every later in 0..@talks.size {
+    every earlier in 0..later {
+      if share_a_guest(@talks[earlier], @talks[later]) {
+        @talks[earlier].start + 32 <= @talks[later].start
+      }
+    }
+  }
+
+  // --- Dancing ---
+
   // Someone who knows both records of a blend responds to the new one.
   claim every guest: Guest {
     every record: Record {
@@ -51,18 +71,29 @@ pub type Night {
     }
   }
 
-  // Two people talk only after sharing the floor for a full phrase of music.
-  claim every talk in @talks {
-    talk.first.guest != talk.second.guest
-      and shared_floor(@floors, talk.first.guest, talk.second.guest, 16, talk.start)
+  // In a cut nobody talks, and no dancer sits down who knows the record that's playing.
+  claim every method {
+    if is_cutting(old @mixer) {
+      @talks == old @talks and every guest: Guest {
+        if (old @stances)[Int(guest)] is :dancing(_)
+            and is_in_history(@mixer.playing.record, guest) {
+          @stances[Int(guest)] == :dancing(@mixer.playing.record)
+        }
+      }
+    }
   }
 
-  // Each guest is in one conversation at most: one has ended before their next begins.
-  claim every later in 0..@talks.size {
-    every earlier in 0..later {
-      if share_a_guest(@talks[earlier], @talks[later]) {
-        @talks[earlier].start + 32 <= @talks[later].start
-      }
+  // --- Talking ---
+
+  // A conversation begins only once a blend has run for a phrase, or two for small talk, so all the
+  // beats that were shared fall within that blend. Each talks about the record that stirs them
+  // then.
+  claim every method {
+    every talk in @talks[(old @talks).size..] {
+      talk.start == @floors.size
+        and beats_blended(@mixer) >= (if is_small_talk(talk) { 32 } else { 16 })
+        and stirs(talk.first.record, talk.first.guest, @mixer)
+        and stirs(talk.second.record, talk.second.guest, @mixer)
     }
   }
 
@@ -106,6 +137,15 @@ pub type Night {
     }
   }
 
+  // --- Calls ---
+
+  // No night has more than three calls, and none is ever given back.
+  claim @calls.size <= 3
+  claim every method { @calls.starts_with(old @calls) }
+  claim every method except [call] { @calls == old @calls }
+
+  // --- Coming and going ---
+
   // Nobody responds to music before they've come or after they've gone.
   claim every guest: Guest {
     if @stances[Int(guest)] is not :idle {
@@ -139,22 +179,12 @@ pub type Night {
     }
   }
 
+  // --- The record of the night, which the rules above rely on ---
+
   // The past is never rewritten, and a beat is recorded with just those who were dancing.
   claim every method {
     @talks.starts_with(old @talks)
       and (@floors == old @floors or @floors == old @floors + [old @dancers()])
-  }
-
-  // A conversation begins only once a blend has run for a phrase, or two for small talk, so all the
-  // beats that were shared fall within that blend. Each talks about the record that stirs them
-  // then.
-  claim every method {
-    every talk in @talks[(old @talks).size..] {
-      talk.start == @floors.size
-        and beats_blended(@mixer) >= (if is_small_talk(talk) { 32 } else { 16 })
-        and stirs(talk.first.record, talk.first.guest, @mixer)
-        and stirs(talk.second.record, talk.second.guest, @mixer)
-    }
   }
 
   // A blend counts the same beats as the night does, and its two records never change.
@@ -167,23 +197,6 @@ pub type Night {
         }
     }
   }
-
-  // In a cut nobody talks, and no dancer sits down who knows the record that's playing.
-  claim every method {
-    if is_cutting(old @mixer) {
-      @talks == old @talks and every guest: Guest {
-        if (old @stances)[Int(guest)] is :dancing(_)
-            and is_in_history(@mixer.playing.record, guest) {
-          @stances[Int(guest)] == :dancing(@mixer.playing.record)
-        }
-      }
-    }
-  }
-
-  // No night has more than three calls, and none is ever given back.
-  claim @calls.size <= 3
-  claim every method { @calls.starts_with(old @calls) }
-  claim every method except [call] { @calls == old @calls }
 
 pub fn Night.new(evening: Evening = :full_house) -> Night {
   claim result.evening == evening and result.calls.is_empty()
@@ -239,9 +252,13 @@ pub fn Night.finished_talks(self) -> List<Talk> {
 }
 
 pub fn Night.is_talking(self, guest: Guest) -> Bool {
-  claim result == @talks.any(talk => takes_part(guest, talk) and is_under_way(talk, @floors.size))
+  claim result == is_in_conversation(guest, @talks, @floors.size)
 
-  @talks.any(talk => talk.has(guest) and talk.is_on_at(@beat()))
+  @is_talking_at(guest, @beat())
+}
+
+fn Night.is_talking_at(self, guest: Guest, beat: Int) -> Bool {
+  @talks.any(talk => talk.has(guest) and talk.is_on_at(beat))
 }
 
 // How many beats of this blend two guests have danced through together, without a break.
@@ -325,110 +342,94 @@ pub fn Night.advance(edit self) {
   }
 
   // Everyone in the hall who isn't talking responds to the record that stirs them.
-  claim every guest: Guest {
-    not @is_present(guest)
-      or @talks.any(talk => takes_part(guest, talk) and is_under_way(talk, @floors.size))
-      or every record: Record {
-        responds_to(record, @stances[Int(guest)]) == stirs(record, guest, @mixer)
-      }
-  }
+  claim every guest: Guest { @heeds_the_music(guest) }
+
+  // A guest who has just been called gets up at once, and everyone else in their usual time.
+  claim every guest: Guest { @gets_up_on_time(guest, old self) }
 
   // Nobody outstays their taxi without a reason.
   claim every guest: Guest { not @is_overdue(guest) }
 
-  // Someone who has just been called gets up, unless the DJ has since cut their record off.
-  // Everyone else takes their usual time, whatever calls were made before.
-  claim every guest: Guest {
-    if was_called(guest, @calls, (old @floors).size) {
-      if (old self).would_get_up(guest) { @stances[Int(guest)] is :dancing(_) }
-    } else {
-      takes_usual_time(guest, (old @stances)[Int(guest)], @stances[Int(guest)], @mixer)
-    }
-  }
-
-  @play_beat()
+  @begin_next_beat()
   for (one, other) in matchmaker.pairs(self) {
     if @begin_talk(one, other) { return }
   }
 }
 
-fn Night.play_beat(edit self) {
+// All that happens on a new beat before anyone can begin to talk.
+fn Night.begin_next_beat(edit self) {
   claim @floors == old @floors + [old @dancers()]
   claim @talks == old @talks
+  claim every guest: Guest { @heeds_the_music(guest) }
+  claim every guest: Guest { @gets_up_on_time(guest, old self) }
   claim every guest: Guest { not @is_overdue(guest) }
-  claim every guest: Guest {
-    not @is_present(guest)
-      or @talks.any(talk => takes_part(guest, talk) and is_under_way(talk, @floors.size))
-      or every record: Record {
-        responds_to(record, @stances[Int(guest)]) == stirs(record, guest, @mixer)
-      }
-  }
 
-  claim every guest: Guest {
-    if was_called(guest, @calls, (old @floors).size) {
-      if (old self).would_get_up(guest) { @stances[Int(guest)] is :dancing(_) }
-    } else {
-      takes_usual_time(guest, (old @stances)[Int(guest)], @stances[Int(guest)], @mixer)
+  var mixer = @mixer
+  mixer.advance()
+  stances = Guest.all.map(guest => @next_stance(guest, mixer))
+  departures = Guest.all.map(guest => @next_departure(guest, stances[Int(guest)]))
+
+  @floors.push(@dancers())
+  @mixer = mixer
+  @stances = stances
+  @departures = departures
+  prove every record: Record {
+    if beats_blended(@mixer) > 0 {
+      can_be_heard(record, @mixer) == can_be_heard(record, old @mixer)
     }
   }
 
-  // Someone who's deep in conversation takes no notice of the music.
-  is_busy =
-    Guest.all.map(guest => @talks.any(talk => talk.has(guest) and talk.is_on_at(@beat() + 1)))
-  is_called = Guest.all.map(guest => @is_called(guest))
-  @floors.push(@dancers())
-  @mixer.advance()
-  beat = @floors.size
-  @stances = Guest.all.map(guest => {
-    is_away = not @evening.has_come(guest, beat) or @departures[Int(guest)] is not none
-    if is_away or is_busy[Int(guest)] { return Stance.idle }
-    respond(guest, @stances[Int(guest)], @mixer, is_called: is_called[Int(guest)])
-  })
+  prove if beats_blended(@mixer) > 0 {
+    beats_blended(old @mixer) >= 0 and beats_blended(@mixer) - beats_blended(old @mixer) == 1
+  }
 
-  // A taxi waits for a song or a conversation, and one that went well sends it away.
-  @departures = Guest.all.map(guest => {
-    if @departures[Int(guest)] is some(went) { return some(went) }
-    if not @evening.is_taxi_due(guest, beat) { return none }
-    is_held = is_busy[Int(guest)] or @stances[Int(guest)] is not :idle
-    if is_held or has_got_on(guest, @talks) { none } else { some(beat) }
-  })
+  prove every guest: Guest {
+    if @departures[Int(guest)] != (old @departures)[Int(guest)] {
+      (old @departures)[Int(guest)] is none and @departures[Int(guest)] == @floors.size
+    }
+  }
+
+  prove every guest: Guest {
+    if @departures[Int(guest)] != (old @departures)[Int(guest)] {
+      not hears_a_memory(guest, @mixer)
+    }
+  }
+
+  prove every guest: Guest {
+    if is_cutting(old @mixer)
+        and (old @stances)[Int(guest)] is :dancing(_)
+        and is_in_history(@mixer.playing.record, guest) {
+      @stances[Int(guest)] == :dancing(@mixer.playing.record)
+    }
+  }
 }
 
-spec fn Night.is_present(self, guest: Guest) -> Bool {
-  has_walked_in(guest, @evening, @floors.size) and @departures[Int(guest)] is none
+// What a guest does on the next beat, when the turntables stand as in `mixer`. Someone who's deep
+// in conversation takes no notice of the music.
+fn Night.next_stance(self, guest: Guest, mixer: Mixer) -> Stance {
+  is_away = not @evening.has_come(guest, @beat() + 1) or @departure(guest) is not none
+  if is_away or @is_talking_at(guest, @beat() + 1) { return :idle }
+  respond(guest, @stance(guest), mixer, is_called: @is_called(guest))
 }
 
-// Whether a guest is still here though their taxi is due, with nothing to keep them.
-spec fn Night.is_overdue(self, guest: Guest) -> Bool {
-  @departures[Int(guest)] is none
-    and is_taxi_time(guest, @evening, @floors.size)
-    and not hears_a_memory(guest, @mixer)
-    and not @talks.any(talk => takes_part(guest, talk) and is_under_way(talk, @floors.size))
-    and not has_dismissed_taxi(guest, @talks, @floors.size)
-}
+// The beat on which a guest went, if they've gone by the next, where they have this stance. A taxi
+// waits for a song or a conversation, and one that went well sends it away.
+fn Night.next_departure(self, guest: Guest, stance: Stance) -> Int? {
+  claim if @departures[Int(guest)] is none and result is some(went) {
+    every talk in @talks {
+      if takes_part(guest, talk) { talk.start + 32 <= went and is_quarrel(talk) }
+    }
+  }
 
-spec fn Night.can_be_called(self, guest: Guest) -> Bool {
-  @calls.size < 3 and not was_called(guest, @calls, @floors.size) and @would_get_up(guest)
-}
+  claim if result is none and stance is :idle and is_taxi_time(guest, @evening, @floors.size + 1) {
+    is_in_conversation(guest, @talks, @floors.size + 1)
+      or has_dismissed_taxi(guest, @talks, @floors.size + 1)
+  }
 
-// Whether a guest is seated in the hall, and the next beat has a record of theirs and no clash.
-spec fn Night.would_get_up(self, guest: Guest) -> Bool {
-  var next = copy @mixer
-  next.advance()
-  @stances[Int(guest)] is not :dancing(_)
-    and @is_present(guest)
-    and not @talks.any(talk => takes_part(guest, talk) and is_under_way(talk, @floors.size))
-    and hears_a_memory(guest, next)
-    and not hears_a_clash(guest, next)
-}
-
-spec fn Night.can_talk(self, one: Guest, other: Guest) -> Bool {
-  one != other
-    and @stances[Int(one)] is :dancing(_)
-    and @stances[Int(other)] is :dancing(_)
-    and beats_blended(@mixer) >= 16
-    and shared_floor(@floors, one, other, 16, @floors.size)
-    and has_free_window(@talks, @floors.size)
+  if @departure(guest) is some(went) { return went }
+  beat = @beat() + 1
+  if not @evening.is_taxi_due(guest, beat) or has_got_on(guest, @talks) { return none }
+  if stance is not :idle or @is_talking_at(guest, beat) { none } else { beat }
 }
 
 // Takes two dancers aside to talk, or returns false if the rules don't allow that.
@@ -466,4 +467,61 @@ fn Night.free_nook(self) -> Int? {
   }
 
   none
+}
+
+// --- The words of the claims above that need a whole night. The rest are in terms.stet. ---
+
+spec fn Night.heeds_the_music(self, guest: Guest) -> Bool {
+  not @is_present(guest)
+    or is_in_conversation(guest, @talks, @floors.size)
+    or every record: Record {
+      responds_to(record, @stances[Int(guest)]) == stirs(record, guest, @mixer)
+    }
+}
+
+// `before` is the night a beat ago. Someone who was called then is up, unless the DJ has since cut
+// their record off. Everyone else takes their usual time, whatever calls were made earlier.
+spec fn Night.gets_up_on_time(self, guest: Guest, before: Night) -> Bool {
+  if was_called(guest, @calls, before.floors.size) {
+    not before.would_get_up(guest) or @stances[Int(guest)] is :dancing(_)
+  } else {
+    takes_usual_time(guest, before.stances[Int(guest)], @stances[Int(guest)], @mixer)
+  }
+}
+
+spec fn Night.is_present(self, guest: Guest) -> Bool {
+  has_walked_in(guest, @evening, @floors.size) and @departures[Int(guest)] is none
+}
+
+// Whether a guest is still here though their taxi is due, with nothing to keep them.
+spec fn Night.is_overdue(self, guest: Guest) -> Bool {
+  @departures[Int(guest)] is none
+    and is_taxi_time(guest, @evening, @floors.size)
+    and not hears_a_memory(guest, @mixer)
+    and not is_in_conversation(guest, @talks, @floors.size)
+    and not has_dismissed_taxi(guest, @talks, @floors.size)
+}
+
+spec fn Night.can_be_called(self, guest: Guest) -> Bool {
+  @calls.size < 3 and not was_called(guest, @calls, @floors.size) and @would_get_up(guest)
+}
+
+// Whether a guest is seated in the hall, and the next beat has a record of theirs and no clash.
+spec fn Night.would_get_up(self, guest: Guest) -> Bool {
+  var next = copy @mixer
+  next.advance()
+  @stances[Int(guest)] is not :dancing(_)
+    and @is_present(guest)
+    and not is_in_conversation(guest, @talks, @floors.size)
+    and hears_a_memory(guest, next)
+    and not hears_a_clash(guest, next)
+}
+
+spec fn Night.can_talk(self, one: Guest, other: Guest) -> Bool {
+  one != other
+    and @stances[Int(one)] is :dancing(_)
+    and @stances[Int(other)] is :dancing(_)
+    and beats_blended(@mixer) >= 16
+    and shared_floor(@floors, one, other, 16, @floors.size)
+    and has_free_window(@talks, @floors.size)
 }

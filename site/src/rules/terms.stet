@@ -70,6 +70,10 @@ pub spec fn is_small_talk(talk: Talk) -> Bool {
 // A conversation lasts 32 beats.
 pub spec fn is_under_way(talk: Talk, beat: Int) -> Bool { 0 <= beat - talk.start < 32 }
 
+pub spec fn is_in_conversation(guest: Guest, talks: [Talk], beat: Int) -> Bool {
+  talks.any(talk => takes_part(guest, talk) and is_under_way(talk, beat))
+}
+
 // Whether two guests danced through all of the `count` beats before beat `end`.
 pub spec fn shared_floor(
   floors: [List<Guest>],
