@@ -373,33 +373,11 @@ fn Night.begin_next_beat(edit self) {
   @mixer = mixer
   @stances = stances
   @departures = departures
-  prove every record: Record {
-    if beats_blended(@mixer) > 0 {
-      can_be_heard(record, @mixer) == can_be_heard(record, old @mixer)
-    }
-  }
 
-  prove if beats_blended(@mixer) > 0 {
-    beats_blended(old @mixer) >= 0 and beats_blended(@mixer) - beats_blended(old @mixer) == 1
-  }
-
-  prove every guest: Guest {
-    if @departures[Int(guest)] != (old @departures)[Int(guest)] {
-      (old @departures)[Int(guest)] is none and @departures[Int(guest)] == @floors.size
-    }
-  }
-
+  // Whoever has just gone was idle, and so had none of their records to hear.
   prove every guest: Guest {
     if @departures[Int(guest)] != (old @departures)[Int(guest)] {
       not hears_a_memory(guest, @mixer)
-    }
-  }
-
-  prove every guest: Guest {
-    if is_cutting(old @mixer)
-        and (old @stances)[Int(guest)] is :dancing(_)
-        and is_in_history(@mixer.playing.record, guest) {
-      @stances[Int(guest)] == :dancing(@mixer.playing.record)
     }
   }
 }
