@@ -99,10 +99,10 @@ test "someone who goes after a quarrel has no more tries, and adds nothing to th
   wait_until(tab, "8:34 pm")
   wait(3 * 1m / 90)
   expect talker_count(tab) == 2 and taxi_of(tab, "parents") == "Taxi 8:30 pm, waiting"
-  expect is_listed(tab, 1, "parents") and tab.count(css(".standing")) == 0
+  expect is_listed(tab, 1, "parents") and tab.count(css(".prospects")) == 0
   wait_until(tab, "8:35 pm")
   expect taxi_of(tab, "parents") == "Taxi 8:30 pm, gone" and is_listed(tab, 7, "parents")
-  expect tab.texts(css(".standing")) == ["Not tonight."]
+  expect tab.texts(css(".prospects")) == ["Not tonight."]
 
   known = tab.count(css(".memory"))
   expect tab.is_visible(role(:img, "Thunder in July makes Geoff sore"))

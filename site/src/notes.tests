@@ -39,14 +39,14 @@ test "the list says who has made up and who has quarreled" {
   finish_blend(tab)
 
   // Mo and Geoff are still talking, so how it goes isn't given away.
-  expect talker_count(tab) == 2 and tab.texts(css(".standing")).is_empty()
+  expect talker_count(tab) == 2 and tab.texts(css(".prospects")).is_empty()
   blend_in(tab, "Sunrise Again", 1200)
   wait(40s)
   expect tab.is_visible(role(:tab, "Who should talk (1 of 7)"))
-  expect tab.texts(css("[data-tie=parents] .standing")) == ["Talked at last."]
-  expect tab.texts(css("[data-tie=bandmates] .standing")) == ["One more try."]
+  expect tab.texts(css("[data-tie=parents] .prospects")) == ["Talked at last."]
+  expect tab.texts(css("[data-tie=bandmates] .prospects")) == ["One more try."]
   expect tab.attribute(css(".pair:last-child"), "data-tie") == "parents"
-  expect tab.texts(css("[data-tie=sisters] .standing")).is_empty()
+  expect tab.texts(css("[data-tie=sisters] .prospects")).is_empty()
   tab.click("Overheard")
   expect tab.texts(css(".notes h3")).map(heading => "{heading.cut(',').0}")
     == ["Ray and Lenny", "Priya and Tom", "Mo and Geoff"]

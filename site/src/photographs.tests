@@ -35,7 +35,7 @@ test "README.md's first blend goes as it's shown, on whichever beat of 8:02 the 
   expect tab.is_visible("Phrase 1 of 2")
   wait_until(tab, "8:07 pm")
   wait(beat)
-  expect talker_count(tab) == 0 and tab.count(css(".courage")) == 1
+  expect talker_count(tab) == 0 and tab.count(css(".phrase-ring")) == 1
   wait(beat)
   expect tab.count(css("[data-guest=mo].talking, [data-guest=geoff].talking")) == 2
   end_at(tab, "8:20 pm")
@@ -127,19 +127,19 @@ test "Mo and Carol have a heart-to-heart as family, and leave arm in arm" {
 test "a pair have one more try until their second quarrel has ended, and then leave apart" {
   set_time_limit(2m)
 
-  standing = css("[data-tie=parents] .standing")
+  prospects = css("[data-tie=parents] .prospects")
   tab = start_night()
   cut_to(tab, "Thunder in July")
   wait_until(tab, "8:10 pm")
   blend_in(tab, "Sunday Ferry", 900)
   wait_until(tab, "8:25 pm")
-  expect tab.texts(standing) == ["One more try."]
+  expect tab.texts(prospects) == ["One more try."]
   blend_in(tab, "Thunder in July", 900)
   wait_until(tab, "8:35 pm")
-  expect tab.texts(standing) == ["One more try."]
+  expect tab.texts(prospects) == ["One more try."]
   expect tab.count(css("[data-guest=mo].talking, [data-guest=geoff].talking")) == 2
   wait_until(tab, "8:40 pm")
-  expect tab.texts(standing) == ["Not tonight."]
+  expect tab.texts(prospects) == ["Not tonight."]
   expect tab.attribute(css(".pair:last-child"), "data-tie") == "parents"
   tab.click("Overheard")
   expect tab.texts(css(".notes h3")).filter(heading => heading.starts_with("Mo and Geoff"))

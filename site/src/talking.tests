@@ -18,7 +18,7 @@ test "a ring closes over a phrase, and then the two step aside and talk" {
   wait(500ms)
   expect tab.texts(css(".bubble"))
     == ["Mo, giddy We once got nine girls in a phone booth to this. I was the ceiling."]
-  expect tab.count(css(".courage")) == 0 and talker_count(tab) == 2
+  expect tab.count(css(".phrase-ring")) == 0 and talker_count(tab) == 2
   expect dancers(tab) == ["Tom ’84", "Bev ’78", "Juno ’78", "Lenny ’84"]
   wait(12s)
   expect tab.texts(css(".bubble"))
@@ -45,10 +45,10 @@ test "no ring forms between two who have made up, or while one of them is sittin
   tab = start_night()
   blend_in(tab, "Neon Telephone", 1200, phrases: 4)
   wait(6s)
-  expect tab.count(css(".courage")) == 1
+  expect tab.count(css(".phrase-ring")) == 1
   tab.type("Speed of the next record", "1026")
   while dancers(tab).has("Geoff ’78") { wait(100ms) }
-  expect dancers(tab).has("Mo ’84") and tab.count(css(".courage")) == 0
+  expect dancers(tab).has("Mo ’84") and tab.count(css(".phrase-ring")) == 0
   tab.type("Speed of the next record", "1200")
   finish_blend(tab)
   wait(20s)
@@ -56,7 +56,7 @@ test "no ring forms between two who have made up, or while one of them is sittin
   blend_in(tab, "Mirrorball Heart", 1200)
   wait(8s)
   expect dancers(tab).has("Mo ’84") and dancers(tab).has("Geoff ’78")
-  expect tab.count(css(".courage")) == 0
+  expect tab.count(css(".phrase-ring")) == 0
 }
 
 test "two conversations at once have a window each" {

@@ -67,7 +67,7 @@ pub fn who_talked(night: Night) -> List<(Guest, Guest, Int)> {
 // A conversation that's made up, for a test that needs no night around it.
 pub fn chat(one: Guest, record: Record, other: Guest, other_record: Record, start: Int) -> Talk {
   first = Speaker { guest: one, record }
-  Talk { first, second: Speaker { guest: other, record: other_record }, start, nook: 0 }
+  Talk { first, second: Speaker { guest: other, record: other_record }, start, window: 0 }
 }
 
 // This set settles everybody's business.

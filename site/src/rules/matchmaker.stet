@@ -26,7 +26,7 @@ pub spec fn may_wish(night: Night, one: Guest, other: Guest) -> Bool {
 }
 
 // Those who have unfinished business come first.
-pub fn pairs(night: Night) -> List<(Guest, Guest)> {
+pub fn wishes(night: Night) -> List<(Guest, Guest)> {
   claim every tie: Tie {
     if beats_blended(night.mixer) >= 0 and has_a_try_left(tie, night.talks) {
       result.has((tie.first, tie.second))
@@ -36,19 +36,19 @@ pub fn pairs(night: Night) -> List<(Guest, Guest)> {
   claim every (one, other) in result { may_wish(night, one, other) }
 
   if not night.mixer.is_blending() { return [] }
-  var wishes =
+  var wished =
     Tie.all.filter(tie => standing(tie, night.talks).is_open()).map(tie => (tie.first, tie.second))
 
   // Small talk waits for a quiet moment, so that it never takes the last window.
-  if not night.talks_now().is_empty() { return wishes }
+  if not night.talks_now().is_empty() { return wished }
   minglers = night.dancers().filter(guest => is_mingling(night, guest))
   for index, one in minglers {
     for other in minglers[index + 1..] {
-      if would_chat(night, one, other) { wishes.push((one, other)) }
+      if would_chat(night, one, other) { wished.push((one, other)) }
     }
   }
 
-  wishes
+  wished
 }
 
 // Nobody mingles once they've made up with the person who matters, or while that may yet happen in

@@ -202,7 +202,7 @@ fn compare_night(seed: Int, evening: Evening = :full_house, calls_from: Int = ni
     guests: [talk.first.guest, talk.second.guest],
     tunes: [talk.first.record, talk.second.record],
     start: talk.start,
-    window: talk.nook,
+    window: talk.window,
   })
 
   room
@@ -274,7 +274,7 @@ fn fingerprint(seed: Int, evening: Evening) -> u32 {
 
   for went in night.departures { story.push(went else 0) }
   for talk in night.talks {
-    story.extend([Int(talk.first.guest), Int(talk.second.guest), talk.start, talk.nook])
+    story.extend([Int(talk.first.guest), Int(talk.second.guest), talk.start, talk.window])
   }
 
   var hash: u32 = 0
@@ -282,8 +282,9 @@ fn fingerprint(seed: Int, evening: Evening) -> u32 {
   hash
 }
 
-// These were recorded before the game had calls.
-test "a night without a call goes exactly as it always has" {
+// The model could be changed along with the code, but these recordings can't. They're of nights
+// without calls, and may change only when a rule does.
+test "eight recorded nights replay beat for beat, with the same talks and departures" {
   expect List.filled_by(4, seed => fingerprint(seed, :full_house))
     == [1753748554, 2004149393, 1243569282, 415600382]
   expect List.filled_by(4, seed => fingerprint(seed, :numbered(seed + 1)))

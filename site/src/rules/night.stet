@@ -7,7 +7,7 @@ import ./matchmaker
 import ./mixer { Mixer, Move }
 import ./records { Record, phrase_beats }
 import ./stance { Stance, respond }
-import ./talk { Speaker, Talk, has_got_on, nook_count }
+import ./talk { Speaker, Talk, has_got_on, window_count }
 import ./terms {
   beats_blended, can_be_heard, has_a_try_left, has_dismissed_taxi, has_free_window, has_walked_in,
   have_spoken, hears_a_clash, hears_a_memory, is_between, is_cutting, is_in_conversation,
@@ -99,8 +99,8 @@ pub type Night {
 
   // Each conversation has one of the three windows to itself.
   claim every later in 0..@talks.size {
-    0 <= @talks[later].nook < 3 and every earlier in 0..later {
-      if @talks[earlier].nook == @talks[later].nook {
+    0 <= @talks[later].window < 3 and every earlier in 0..later {
+      if @talks[earlier].window == @talks[later].window {
         @talks[earlier].start + 32 <= @talks[later].start
       }
     }
@@ -351,7 +351,7 @@ pub fn Night.advance(edit self) {
   claim every guest: Guest { not @is_overdue(guest) }
 
   @begin_next_beat()
-  for (one, other) in matchmaker.pairs(self) {
+  for (one, other) in matchmaker.wishes(self) {
     if @begin_talk(one, other) { return }
   }
 }
@@ -429,19 +429,19 @@ fn Night.begin_talk(edit self, one: Guest, other: Guest) -> Bool {
   if @shared_beats(one, other) < phrase_beats { return false }
   :dancing(record) = @stance(one) else return false
   :dancing(other_record) = @stance(other) else return false
-  nook = @free_nook() else return false
+  window = @free_window() else return false
 
   first = Speaker { guest: one, record }
   second = Speaker { guest: other, record: other_record }
-  @talks.push(Talk { first, second, start: @beat(), nook })
+  @talks.push(Talk { first, second, start: @beat(), window })
   @stances[Int(one)] = :idle
   @stances[Int(other)] = :idle
   true
 }
 
-fn Night.free_nook(self) -> Int? {
-  for nook in 0..nook_count {
-    if not @talks_now().any(talk => talk.nook == nook) { return nook }
+fn Night.free_window(self) -> Int? {
+  for window in 0..window_count {
+    if not @talks_now().any(talk => talk.window == window) { return window }
   }
 
   none

@@ -101,13 +101,13 @@ test "the hall has room for three conversations, and a fourth has to wait for a 
   var night = night_of([(:thunder, :cut)])
   start_matched_blend(edit night, :houseplant, :four_phrases)
   run(edit night, 4 + 24)
-  expect night.talks_now().map(talk => (talk.first.guest, talk.start, talk.nook))
+  expect night.talks_now().map(talk => (talk.first.guest, talk.start, talk.window))
     == [(Guest.mo, 72, 0), (Guest.bev, 78, 1), (Guest.juno, 79, 2)]
 
   run(edit night, 23)
   expect night.shared_beats(:dez, :ray) >= 32 and not night.begin_talk(:dez, :ray)
   run(edit night, 1)
-  expect night.begin_talk(:dez, :ray) and night.talks.last()?.nook == 0
+  expect night.begin_talk(:dez, :ray) and night.talks.last()?.window == 0
 }
 
 test "everybody's business can be settled in half the night" {
@@ -129,7 +129,7 @@ fn watch_beat(edit night: Night, edit danced: List<Int>) {
   night.advance()
   talks = night.talks_now()
   for talk in talks {
-    expect talks.count(other => other.nook == talk.nook) == 1
+    expect talks.count(other => other.window == talk.window) == 1
     for speaker in [talk.first, talk.second] {
       expect talks.count(other => other.has(speaker.guest)) == 1
       expect night.stance(speaker.guest) is :idle

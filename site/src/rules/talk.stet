@@ -6,7 +6,7 @@ import ./terms { has_a_try_left, is_between, is_quarrel, is_small_talk }
 pub const talk_beats = 32
 
 // The hall has this many windows where two people can hear each other.
-pub const nook_count = 3
+pub const window_count = 3
 
 // One side of a conversation: a guest, and the record that they were dancing to.
 pub data Speaker { guest: Guest, record: Record } where guest.remembers(record)
@@ -33,7 +33,7 @@ claim every one: Mood {
 }
 
 // `start` is the beat of the night on which it began.
-pub data Talk { first: Speaker, second: Speaker, start: Int, nook: Int }
+pub data Talk { first: Speaker, second: Speaker, start: Int, window: Int }
 
 pub fn Talk.has(self, guest: Guest) -> Bool { @first.guest == guest or @second.guest == guest }
 

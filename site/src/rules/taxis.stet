@@ -2,7 +2,7 @@
 import ./evening { passenger_of }
 import ./guests { Guest, Tie }
 import ./night { Night }
-import ./talk { Standing, has_got_on, standing }
+import ./talk { has_got_on, standing }
 import ./terms { has_dismissed_taxi, is_passenger, is_taxi_time }
 
 pub type Taxi = booked | waiting | sent_away | gone
@@ -29,13 +29,22 @@ pub fn taxi_of(guest: Guest, night: Night) -> Taxi? {
   if due <= night.beat() { :waiting } else { :booked }
 }
 
-// A pair have no tries left once one of them has gone.
-pub fn prospects(tie: Tie, night: Night) -> Standing {
-  if night.departure(passenger_of(tie)) is not none { return :broken }
-  standing(tie, night.finished_talks())
+// A pair's hopes can end in two ways: by a second quarrel, or by a taxi that takes one of them.
+pub type Prospects = untried | one_more_try | not_tonight | made_up
+
+pub fn prospects(tie: Tie, night: Night) -> Prospects {
+  if night.departure(passenger_of(tie)) is not none { return :not_tonight }
+  match standing(tie, night.finished_talks()) {
+    :unspoken => :untried
+    :quarreled => :one_more_try
+    :broken => :not_tonight
+    :mended => :made_up
+  }
 }
 
 // Those who can still be helped come first, earliest taxi first.
 pub fn by_urgency(night: Night) -> List<Tie> {
-  Tie.all.sorted_by(tie => (not prospects(tie, night).is_open(), night.evening.meeting(tie) else 0))
+  Tie.all.sorted_by(tie => {
+    (prospects(tie, night) is :not_tonight | :made_up, night.evening.meeting(tie) else 0)
+  })
 }

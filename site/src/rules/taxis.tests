@@ -80,7 +80,7 @@ test "small talk sends away both guests' taxis, long before they're due" {
   expect leavers(night).map(((guest, _)) => guest) == [Guest.geoff, :winston, :bev, :walt]
 }
 
-test "the ticket's set wins the first evening" {
+test "one set of cuts and blends has all seven pairs make up in evening 1" {
   var night = first_evening()
   start_blend_at(edit night, beat_at(8, 2), :telephone, 118, :two_phrases)
   start_cut_at(edit night, beat_at(8, 14), :mirrorball)

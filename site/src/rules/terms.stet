@@ -88,8 +88,8 @@ pub spec fn shared_floor(
 
 // The hall has three windows, and two people need one of them to talk.
 pub spec fn has_free_window(talks: [Talk], beat: Int) -> Bool {
-  any nook in 0..3 {
-    every talk in talks { not (is_under_way(talk, beat) and talk.nook == nook) }
+  any window in 0..3 {
+    every talk in talks { not (is_under_way(talk, beat) and talk.window == window) }
   }
 }
 

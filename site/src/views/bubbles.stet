@@ -12,7 +12,7 @@ pub view Bubbles() {
         class="bubble"
         key={line.words}
         class.reply={line.guest == talk.second.guest}
-        style.--x="{F64(window_xs[talk.nook]) / 9.6}%"
+        style.--x="{F64(window_xs[talk.window]) / 9.6}%"
         style.--mood={mood_color(line.mood)}
       >
         <b>"{line.guest.called}, {line.mood.name}"</b>

@@ -2,10 +2,10 @@ ul { margin: 0; padding: 0; list-style: none; }
 
 .pair { display: grid; grid-template-columns: 1fr 1fr; gap: 0.35rem 0.4rem; margin: 0; padding: 0.45rem 0.75rem; border-bottom: 1px solid var(--edge); }
 .pair p { grid-column: 1 / -1; margin: 0; font-size: 0.74rem; line-height: 1.3; color: var(--dim); }
-.mended { background: #17382f80; }
-.mended .standing { color: #7ff0b8; }
-.quarreled .standing { color: var(--gold); }
-.broken .standing { color: #ffa3ac; }
+.made_up { background: #17382f80; }
+.made_up .prospects { color: #7ff0b8; }
+.one_more_try .prospects { color: var(--gold); }
+.not_tonight .prospects { color: #ffa3ac; }
 
 .history { --portrait: 2.2rem; display: grid; grid-template-columns: auto 1fr; gap: 0.1rem 0.4rem; align-items: center; align-content: start; font-size: 0.82rem; line-height: 1.1; }
 .history > :global(button) { position: relative; display: grid; grid-row: span 2; border-radius: 50%; }

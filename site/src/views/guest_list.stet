@@ -4,8 +4,7 @@ import ../game
 import ../learning
 import ../rules/guests { Guest, Tie, mood_of }
 import ../rules/records { Record }
-import ../rules/talk { Standing }
-import ../rules/taxis { Taxi, by_urgency, prospects, taxi_of }
+import ../rules/taxis { Prospects, Taxi, by_urgency, prospects, taxi_of }
 import ../story/gossip { gossip_about }
 import ./figure { Portrait }
 import ./microphone { CallButton }
@@ -13,11 +12,11 @@ import ./moods { mood_color }
 import ./sleeve { Sleeve }
 import ./time_of_night { time_at }
 
-table standing_label(state: Standing) -> Str? {
-  :unspoken  => none
-  :quarreled => "One more try"
-  :broken    => "Not tonight"
-  :mended    => "Talked at last"
+table prospects_label(state: Prospects) -> Str? {
+  :untried      => none
+  :one_more_try => "One more try"
+  :not_tonight  => "Not tonight"
+  :made_up      => "Talked at last"
 }
 
 table taxi_label(taxi: Taxi) -> Str? {
@@ -42,7 +41,7 @@ view Pair(tie: Tie) {
     <History guest={tie.first}/>
     <History guest={tie.second}/>
     <p>
-      if standing_label(@state) is some(label) { <b class="standing">"{label}."</b> " " }
+      if prospects_label(@state) is some(label) { <b class="prospects">"{label}."</b> " " }
       {gossip_about(tie)}
     </p>
   </li>

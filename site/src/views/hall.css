@@ -23,18 +23,18 @@ text { text-anchor: middle; }
 .humming { font-size: 22px; }
 
 /* It covers a guest and their place card, and just meets their neighbors'. */
-.reach { position: absolute; width: calc(100% * 56 / 960); height: calc(100% * 80 / 460); translate: -50% -90%; }
-.reach > :global(button) { display: block; width: 100%; min-width: 0; height: 100%; min-height: 0; border-radius: 20%; }
-.reach > :global([aria-disabled=false]:hover) { box-shadow: 0 0 0 2px var(--gold); }
-.reach > :global(.called) { box-shadow: 0 0 0 2px #ff9cc4; }
+.over-guest { position: absolute; width: calc(100% * 56 / 960); height: calc(100% * 80 / 460); translate: -50% -90%; }
+.over-guest > :global(button) { display: block; width: 100%; min-width: 0; height: 100%; min-height: 0; border-radius: 20%; }
+.over-guest > :global([aria-disabled=false]:hover) { box-shadow: 0 0 0 2px var(--gold); }
+.over-guest > :global(.called) { box-shadow: 0 0 0 2px #ff9cc4; }
 
-.courage circle { fill: #1d1024; stroke: #6b5476; stroke-width: 4; }
-.courage .gathered { fill: none; stroke: var(--gold); rotate: -90deg; transition: stroke-dasharray var(--beat) linear; }
-.courage path { stroke: var(--cream); stroke-width: 3; stroke-linecap: round; }
+.phrase-ring circle { fill: #1d1024; stroke: #6b5476; stroke-width: 4; }
+.phrase-ring .gathered { fill: none; stroke: var(--gold); rotate: -90deg; transition: stroke-dasharray var(--beat) linear; }
+.phrase-ring path { stroke: var(--cream); stroke-width: 3; stroke-linecap: round; }
 
 @media (prefers-reduced-motion: no-preference) {
   .guest { transition: translate 1.1s ease-in-out, opacity 0.3s; }
-  .reach { transition: left 1.1s ease-in-out, top 1.1s ease-in-out; }
+  .over-guest { transition: left 1.1s ease-in-out, top 1.1s ease-in-out; }
   .gone { transition: translate 2s ease-in, opacity 0.3s 1.7s, visibility 2s; }
   .expected { transition: none; }
 

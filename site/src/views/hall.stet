@@ -37,10 +37,10 @@ pub view Hall() {
           for guest in Guest.all { <Chair guest={guest}/> }
           for guest in Guest.all { <Person guest={guest}/> }
           for guest in Guest.all { <PlaceCard guest={guest}/> }
-          for tie in Tie.all { <Courage tie={tie}/> }
+          for tie in Tie.all { <PhraseRing tie={tie}/> }
         </svg>
         for guest in Guest.all {
-          if game.night.is_in_hall(guest) { <Reach guest={guest}/> }
+          if game.night.is_in_hall(guest) { <ButtonOverGuest guest={guest}/> }
         }
         if game.phase == :paused {
           <p class="paused" role="status">"Paused. Take your time choosing the next record."</p>
@@ -102,10 +102,10 @@ view Person(guest: Guest) {
 }
 
 // A clear button that follows a guest about. The keyboard has the guest list's, so Tab skips it.
-view Reach(guest: Guest) {
+view ButtonOverGuest(guest: Guest) {
   live place = place_of(guest, game.night)
 
-  <div class="reach" style.left="{F64(@place.x) / 9.6}%" style.top="{F64(@place.y) / 4.6}%">
+  <div class="over-guest" style.left="{F64(@place.x) / 9.6}%" style.top="{F64(@place.y) / 4.6}%">
     <CallButton guest={guest} tabindex="-1" aria-label="Call {guest.called} to the floor"/>
   </div>
 }
@@ -119,13 +119,13 @@ view NameTag(guest: Guest, record: Record) {
 }
 
 // A ring between two people who might talk, which closes as they share a phrase.
-view Courage(tie: Tie) {
+view PhraseRing(tie: Tie) {
   live shared = game.night.shared_beats(tie.first, tie.second)
   live are_both_up = [tie.first, tie.second].all(guest => game.night.stance(guest) is :dancing(_))
 
   if @shared > 0 and @are_both_up and standing(tie, game.night.talks).is_open() {
     place = meeting_place(tie)
-    <g class="courage" transform="translate({place.x} {place.y - 80})">
+    <g class="phrase-ring" transform="translate({place.x} {place.y - 80})">
       <circle r="12"/>
       <circle
         class="gathered"

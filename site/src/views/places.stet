@@ -46,7 +46,7 @@ pub fn seat_of(guest: Guest) -> Place {
 pub fn place_of(guest: Guest, night: Night) -> Place {
   if not night.is_in_hall(guest) { return door }
   if night.talks_now().first_where(talk => talk.has(guest)) is some(talk) {
-    return Place { x: window_xs[talk.nook] + 24 * side(guest, talk.first.guest), y: 204 }
+    return Place { x: window_xs[talk.window] + 24 * side(guest, talk.first.guest), y: 204 }
   }
 
   if night.stance(guest) is not :dancing(_) { return seat_of(guest) }
