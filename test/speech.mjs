@@ -15,12 +15,19 @@ const lines = ["memories", "dialogue"]
   .flatMap((row) => [...row.matchAll(/"([^"]+)"/g)].map((match) => match[1]));
 assert(lines.length >= 120, `only ${lines.length} lines were found in the story's tables`);
 
+const room = readFileSync("site/src/views/room.stet", "utf8");
+const roomConstant = (name) => JSON.parse(room.match(`const ${name} = (.+)`)[1]);
+
+// The night's first talk takes the first window. These are how far across the others are.
+const otherWindows = roomConstant("window_xs").slice(1)
+  .map((x) => `${100 * x / roomConstant("picture_width")}%`);
+
 // This runs in the page. It leaves the speech as little room as a night can.
-function crowdTheHall() {
+function crowdTheHall(otherWindows) {
   const bubble = document.querySelector(".bubble");
   bubble.style.animation = "none";
   bubble.querySelector("b").textContent = "Winston, wistful";
-  for (const x of ["24.48%", "75.52%"]) {
+  for (const x of otherWindows) {
     bubble.parentNode.appendChild(bubble.cloneNode(true)).style.setProperty("--x", x);
   }
 
@@ -53,7 +60,7 @@ async function checkSpeech(page) {
   await page.waitUntil(`document.querySelector(".bubble")`, "Mo and Geoff to talk");
   await page.click("Pause");
   await page.waitUntil(`document.querySelector(".paused")`, "the pause");
-  await page.run(`(${crowdTheHall})()`);
+  await page.run(`(${crowdTheHall})(${JSON.stringify(otherWindows)})`);
 
   const faults = [];
   for (const isTouch of [true, false]) {

@@ -1,11 +1,20 @@
 import test_tabs { BrowserTab, css, wait }
 import ./player { SilentSpeakers, blend_in, cut_to, start_night }
 import ./speakers { Speakers }
+import ./views/room { picture_height, picture_width }
 
 with test_tabs, Speakers = SilentSpeakers {}
 
 fn stands_at(tab: BrowserTab, guest: Str, x: Int, y: Int) -> Bool {
   (tab.attribute(css("[data-guest={guest}]"), "style") else "").contains("{x}px {y}px")
+}
+
+test "hall.css has the picture's size right, and so a guest's button is 56 units by 80" {
+  tab = start_night()
+  stage = tab.bounding_box(css(".stage"))
+  button = tab.bounding_box("Call Mo to the floor")
+  expect (button.width / stage.width * F64(picture_width)).round() == 56.0
+  expect (button.height / stage.height * F64(picture_height)).round() == 80.0
 }
 
 test "a guest listens from their seat, and then crosses to the floor" {

@@ -78,6 +78,8 @@ test "three conversations at once are all shown, each at its own window" {
   wait(16s)
   expect tab.texts(css(".bubble b")) == ["Priya, giddy", "Winston, giddy", "Walt, giddy"]
   expect talker_count(tab) == 6
+
+  // These are `window_xs`, in percent of the picture's width.
   for (child, x) in [(1, "50"), (2, "24."), (3, "75.")] {
     expect (tab.attribute(css(".bubble:nth-child({child})"), "style") else "").contains("--x: {x}")
   }

@@ -7,6 +7,7 @@
   position: relative;
   grid-area: 1 / 1;
   left: var(--x);
+  /* This is a little less than the distance between two of window_xs, in room.stet. */
   width: 24.5%;
   margin: auto 0 0;
   padding: 0.4em 0.65em 0.5em;

@@ -2,7 +2,7 @@
 import ../game
 import ../story/dialogue { lines_by }
 import ./moods { mood_color }
-import ./room { window_xs }
+import ./room { percent_across, window_xs }
 
 pub view Bubbles() {
   <div class="bubbles" role="log" aria-label="What’s being said">
@@ -12,7 +12,7 @@ pub view Bubbles() {
         class="bubble"
         key={line.words}
         class.reply={line.guest == talk.second.guest}
-        style.--x="{F64(window_xs[talk.window]) / 9.6}%"
+        style.--x="{percent_across(window_xs[talk.window])}%"
         style.--mood={mood_color(line.mood)}
       >
         <b>"{line.guest.called}, {line.mood.name}"</b>

@@ -1,3 +1,6 @@
+/* These are picture_width and picture_height in room.stet. */
+:root { --picture-width: 960; --picture-height: 460; }
+
 .hall {
   grid-area: hall;
   display: grid;
@@ -7,7 +10,7 @@
 }
 
 .indoors { container-type: size; display: grid; place-items: center; }
-.stage { position: relative; width: min(100cqw, (100cqh - var(--headroom, 0rem)) * 960 / 460); }
+.stage { position: relative; width: min(100cqw, (100cqh - var(--headroom, 0rem)) * var(--picture-width) / var(--picture-height)); }
 svg { display: block; width: 100%; overflow: visible; }
 text { text-anchor: middle; }
 
@@ -23,7 +26,7 @@ text { text-anchor: middle; }
 .humming { font-size: 22px; }
 
 /* It covers a guest and their place card, and just meets their neighbors'. */
-.over-guest { position: absolute; width: calc(100% * 56 / 960); height: calc(100% * 80 / 460); translate: -50% -90%; }
+.over-guest { position: absolute; width: calc(100% * 56 / var(--picture-width)); height: calc(100% * 80 / var(--picture-height)); translate: -50% -90%; }
 .over-guest > :global(button) { display: block; width: 100%; min-width: 0; height: 100%; min-height: 0; border-radius: 20%; }
 .over-guest > :global([aria-disabled=false]:hover) { box-shadow: 0 0 0 2px var(--gold); }
 .over-guest > :global(.called) { box-shadow: 0 0 0 2px #ff9cc4; }
@@ -58,7 +61,7 @@ text { text-anchor: middle; }
 
 /* On a narrow screen the wall is taller, to make room for what's being said. */
 @media (width < 64rem) {
-  :root { --hall-height: calc((100vw - 1rem) * 460 / 960 + var(--headroom, 0rem) + var(--microphone-height) + var(--curb-height, 0rem)); }
+  :root { --hall-height: calc((100vw - 1rem) * var(--picture-height) / var(--picture-width) + var(--headroom, 0rem) + var(--microphone-height) + var(--curb-height, 0rem)); }
   .hall { height: var(--hall-height); }
   .indoors { place-items: end center; }
 }

@@ -22,7 +22,7 @@ pub view Hall() {
     <div class="indoors">
       <div class="stage">
         <svg
-          viewBox="0 0 960 460"
+          viewBox="0 0 {room.picture_width} {room.picture_height}"
           role="img"
           aria-label={describe_floor(game.night.dancers())}
           class.odd={@beat % 2 == 1}
@@ -105,7 +105,11 @@ view Person(guest: Guest) {
 view ButtonOverGuest(guest: Guest) {
   live place = place_of(guest, game.night)
 
-  <div class="over-guest" style.left="{F64(@place.x) / 9.6}%" style.top="{F64(@place.y) / 4.6}%">
+  <div
+    class="over-guest"
+    style.left="{room.percent_across(@place.x)}%"
+    style.top="{room.percent_down(@place.y)}%"
+  >
     <CallButton guest={guest} tabindex="-1" aria-label="Call {guest.called} to the floor"/>
   </div>
 }

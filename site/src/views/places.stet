@@ -1,11 +1,9 @@
 // Where people sit, dance and talk, in the hall's units.
 import ../rules/guests { Guest, Tie }
 import ../rules/night { Night }
-import ./room { window_xs }
+import ./room { aisle_x, window_xs }
 
 pub data Place { x: Int, y: Int }
-
-const aisle_x = 480
 
 // People come and go by the foot of the aisle, just out of the picture.
 const door = Place { x: aisle_x, y: 540 }

@@ -1,8 +1,20 @@
-// The parts of the hall that aren't guests. The hall is 960 units by 460.
+// The parts of the hall that aren't guests.
 import ./figure { Figure }
 import ./looks
 
-// The middle of each window, in the order that talkers take them.
+// The picture's size, in the units that everything in the hall is placed by. hall.css has the same
+// two numbers, since it needs them outside the hall too.
+pub const picture_width = 960
+pub const picture_height = 460
+
+// These place what lies over the picture and isn't part of it, such as a button or a bubble.
+pub fn percent_across(x: Int) -> F64 { F64(x) / (F64(picture_width) / 100.0) }
+pub fn percent_down(y: Int) -> F64 { F64(y) / (F64(picture_height) / 100.0) }
+
+// The aisle runs down the middle of the dance floor.
+pub const aisle_x = picture_width / 2
+
+// The middle of each window, in the order that talkers take them. test/speech.mjs reads this line.
 pub const window_xs = [480, 235, 725]
 
 // The walls run far past the picture's edges, to fill a space of any shape.
@@ -19,7 +31,15 @@ pub view Walls(darkness: F64) {
     </linearGradient>
   </defs>
   for x in window_xs { <Arch x={x} darkness={darkness}/> }
-  <circle cx="748" cy={150.0 - 70.0 * darkness} r="10" fill="#fff3cf" opacity={darkness}/>
+
+  // The moon rises in the last window.
+  <circle
+    cx={window_xs[2] + 23}
+    cy={150.0 - 70.0 * darkness}
+    r="10"
+    fill="#fff3cf"
+    opacity={darkness}
+  />
   <StringLights/>
   <Newlyweds/>
   <Presents/>
@@ -103,7 +123,7 @@ const tile_columns = 8
 
 // A corner of a tile. The floor widens toward the viewer.
 fn corner(row: Int, column: Int) -> Text {
-  "{480 + (column - tile_columns / 2) * (54 + row * 5)},{226 + row * (44 + row * 3)}"
+  "{aisle_x + (column - tile_columns / 2) * (54 + row * 5)},{226 + row * (44 + row * 3)}"
 }
 
 // The tiles light up in the colors of the records that can be heard.
