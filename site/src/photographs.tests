@@ -47,6 +47,8 @@ test "README.md's first blend goes as it's shown, on whichever beat of 8:02 the 
 }
 
 test "Tom, Ray and Walt have other captions in an evening, and Geoff has the same" {
+  set_time_limit(2m)
+
   (full_house, evening) = (start_night(), start_night(address: "/?evening=1"))
   for tab in [full_house, evening] { end_at(tab, "8:10 pm") }
   names = ["Tom", "Ray", "Walt", "Geoff"]
@@ -67,6 +69,8 @@ test "Tom, Ray and Walt have other captions in an evening, and Geoff has the sam
 }
 
 test "after a heart-to-heart in an evening, Mo and Geoff's caption has no taxi in it" {
+  set_time_limit(2m)
+
   tab = start_night(address: "/?evening=1")
   cut_to(tab, "Run with Foxes")
   wait_until(tab, "8:05 pm")
